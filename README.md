@@ -1,0 +1,3 @@
+# commentary
+
+Reads live soccer commentary, and prints it in match order.

@@ -1,0 +1,66 @@
+// The match clock, as reporters write it: 12', 45+2', HT or FT.
+
+pub type Minute = Int where 0 <= it <= 120  // Extra time ends with the 120th minute.
+pub type AddedMinutes = Int where it >= 0
+
+pub type MatchTime = play(minute: Minute, added: AddedMinutes) | half_time | full_time
+
+// The minutes that end a period, which are the only ones that can have added time.
+const period_ends = [45, 90, 105, 120]
+
+// The apostrophe is optional, and may also stand before the plus sign, as in 45'+2'.
+pub fn parse(text: Str) -> MatchTime? {
+  if text.equals_no_case_ascii("HT") { return :half_time }
+  if text.equals_no_case_ascii("FT") { return :full_time }
+
+  (minute_text, added_text) = text.cut('+')
+  minute = try Minute.of(try parse_minutes(minute_text))
+  some(digits) = added_text else return :play(minute, 0)
+  added = try parse_minutes(digits)
+  if added > 0 and period_ends.has(minute) { :play(minute, added) } else { none }
+}
+
+fn parse_minutes(text: Str) -> Int? {
+  digits = text.strip_suffix("'") else text.trim_suffix("’")
+  digits.parse_digits(10)
+}
+
+pub MatchTime is Shown {
+  fn text(self) -> Text {
+    match self {
+      :play(minute, 0) => "{minute}'"
+      :play(minute, added) => "{minute}+{added}'"
+      :half_time => "HT"
+      :full_time => "FT"
+    }
+  }
+}
+
+// Orders by the stage of the match, then by the minute, and only then by added time.
+pub fn MatchTime.sort_key(self) -> (Int, Int, Int) {
+  match self {
+    :play(minute, added) => (if minute <= 45 { 0 } else { 2 }, minute, added)
+    :half_time => (1, 0, 0)
+    :full_time => (3, 0, 0)
+  }
+}
+
+pub fn MatchTime.is_before(self, other: MatchTime) -> Bool { @sort_key() < other.sort_key() }
+
+// However long it runs, first-half added time comes before the break and all of the second half.
+pub proof fn first_half_added_time_comes_first(added: AddedMinutes, later: MatchTime) {
+  claim if later is :play(minute, _) and minute > 45 {
+    MatchTime.play(45, added).is_before(later) and MatchTime.half_time.is_before(later)
+  }
+
+  claim MatchTime.play(45, added).is_before(:half_time)
+}
+
+pub proof fn play_follows_the_clock(first: MatchTime, second: MatchTime) {
+  claim if first is :play(minute, added) and second is :play(other_minute, other_added) {
+    first.is_before(second)
+      == (minute < other_minute or (minute == other_minute and added < other_added))
+  }
+
+  claim first == :full_time or first.is_before(:full_time)
+}

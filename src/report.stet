@@ -1,0 +1,13 @@
+// Turns a match file into the text that's printed.
+import printf
+import ./account
+import ./input
+
+const time_width = 7  // This fits 120+10'.
+
+pub fn write(bytes: [u8]) -> Text {
+  file = input.read(bytes)
+  rows = account.in_match_order(file.entries)
+    .map(entry => "{"{entry.time}".pad_start(time_width)}  {entry.text}")
+  rows.map(row => "{printf.replace_control_chars(row)}\n").join("")
+}

@@ -1,0 +1,6 @@
+#!/bin/sh
+# Tests the output and exit codes of the built program, $PROGRAM. It runs in an empty folder.
+set -eu
+
+printf '46 Restart.\n45+1 Chance.\n' | "$PROGRAM" > out
+printf "  45+1'  Chance.\n    46'  Restart.\n" | diff - out
