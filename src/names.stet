@@ -1,0 +1,52 @@
+// How a name that a reporter typed is compared with a name on a team sheet.
+import text_search
+import unicode
+
+pub data Word {
+  key: Text,         // The word without its case, accents, apostrophes or a possessive 's.
+  is_initial: Bool,  // It's one letter and a period.
+}
+
+// Splits at spaces, hyphens and other punctuation.
+pub fn words(text: Str) -> List<Word> {
+  var found = List<Word>(), rest = text
+  loop {
+    (_, from_word) = unicode.split_prefix_where(rest, c => not is_word_char(c))
+    if from_word.is_empty() { return found }
+    (word, after) = unicode.split_prefix_where(from_word, c => is_word_char(c) or is_apostrophe(c))
+    key = key_of(word)
+    found.push(Word { key, is_initial: key.char_count() == 1 and after.starts_with(".") })
+    rest = after
+  }
+}
+
+fn is_word_char(c: Char) -> Bool {
+  unicode.is_letter(c)
+    or unicode.is_digit(c)
+    or unicode.category(c) is :nonspacing_mark | :spacing_mark
+}
+
+fn is_apostrophe(c: Char) -> Bool { c is '\'' | '’' }
+
+fn key_of(word: Str) -> Text {
+  text_search.fold(unicode.nfc(word)).replace("’", "'").trim_suffix("'s").replace("'", "")
+}
+
+// A typed name fits if its words all appear in the full name, in the same order. An initial stands
+// for any word that starts with it, but initials alone name nobody.
+pub fn fits(typed: [Word], full_name: [Word]) -> Bool {
+  typed.any(word => not word.is_initial) and appear_in_order(typed, full_name)
+}
+
+fn appear_in_order(typed: [Word], full_name: [Word]) -> Bool {
+  var matched = 0
+  for word in full_name {
+    if matched < typed.size and typed[matched].stands_for(word) { matched += 1 }
+  }
+
+  matched == typed.size
+}
+
+fn Word.stands_for(self, other: Word) -> Bool {
+  if @is_initial { other.key.starts_with(@key) } else { other.key == @key }
+}

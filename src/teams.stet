@@ -1,0 +1,91 @@
+// The two team sheets, and which player a name means.
+import ./mistakes { Problem }
+import ./names { Word }
+
+pub table Side | opponent: Side {
+  home         | :away
+  away         | :home
+}
+
+pub data Name { text: Text, words: List<Word> }
+
+pub fn Name.new(text: Str) -> Name { Name { text, words: names.words(text) } }
+
+pub data Player { side: Side, number: Int, name: Name, is_starter: Bool }
+
+pub data Teams { home: Name, away: Name, players: List<Player> }
+
+pub fn Teams.name_of(self, side: Side) -> read Name {
+  match side {
+    :home => @home
+    :away => @away
+  }
+}
+
+// Tells a player from a namesake, as in "Marco Silva (Harbour Town 9)".
+pub fn Teams.describe(self, player: Player) -> Text {
+  "{player.name.text} ({@name_of(player.side).text} {player.number})"
+}
+
+// How a mark refers to a player, and the sides that the player may be on.
+data Reference { label: Label, sides: List<Side> }
+type Label = number(Int) | name(List<Word>)
+
+fn Reference.fits(self, player: Player) -> Bool {
+  @sides.has(player.side) and match @label {
+    :number(number) => number == player.number
+    :name(words) => names.fits(words, player.name.words)
+  }
+}
+
+// `typed` is a name or a shirt number, and may end with a team, as in "Silva (Rovers)".
+pub fn Teams.resolve(self, typed: Str) -> Player {
+  reference = @read_reference(typed)
+  the_only_fit(reference, @players) else {
+    fitting = @players.filter(player => reference.fits(player)).map(player => @describe(player))
+    fail Problem {
+      message: if fitting.is_empty() {
+        "\"{typed}\" isn't on the team sheets"
+      } else {
+        "\"{typed}\" could be {fitting.join(" or ")}"
+      },
+    }
+  }
+}
+
+fn the_only_fit(reference: Reference, players: [Player]) -> Player? {
+  claim (result is not none) == (players.count(player => reference.fits(player)) == 1)
+  claim if result is some(chosen) { players.has(chosen) and reference.fits(chosen) }
+
+  // Nobody is chosen while somebody else could have been meant.
+  claim if result is some(chosen) {
+    every other in players { other == chosen or not reference.fits(other) }
+  }
+
+  [only] = players.filter(player => reference.fits(player)) else return none
+  only
+}
+
+fn Teams.read_reference(self, typed: Str) -> Reference {
+  if typed.strip_suffix(")") is some(opened) and opened.cut_last('(') is (label, some(team)) {
+    return Reference { label: read_label(label.trim()), sides: @sides_called(team.trim()) }
+  }
+
+  Reference { label: read_label(typed), sides: [:home, :away] }
+}
+
+fn read_label(text: Str) -> Label {
+  if text.parse_digits(10) is some(number) { :number(number) } else { :name(names.words(text)) }
+}
+
+// A word such as "United" may fit both teams, and then rules nobody out.
+fn Teams.sides_called(self, team: Str) -> List<Side> {
+  if Side.from_name(team.lower_ascii()) is some(side) { return [side] }
+  words = names.words(team)
+  sides = Side.all.filter(side => names.fits(words, @name_of(side).words))
+  if sides.is_empty() {
+    fail Problem { message: "neither team is called \"{team}\"" }
+  }
+
+  sides
+}

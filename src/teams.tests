@@ -1,0 +1,47 @@
+fn player(side: Side, number: Int, name: Str) -> Player {
+  Player { side, number, name: Name(name), is_starter: true }
+}
+
+fn derby() -> Teams {
+  Teams {
+    home: Name("North United"),
+    away: Name("South United"),
+    players: [
+      player(:home, 9, "Marco Silva"),
+      player(:home, 7, "Nuno"),
+      player(:home, 4, "Sam Reed"),
+      player(:away, 9, "Rui Silva"),
+      player(:away, 8, "Nuno Costa"),
+      player(:away, 5, "Sam Reed"),
+    ],
+  }
+}
+
+fn meaning(typed: Str) -> Text {
+  teams = derby()
+  teams.describe(teams.resolve(typed)) catch problem { problem.message }
+}
+
+test "a fuller name, a team or a number tells two players apart" {
+  typed = each("Rui", "Rui Silva", "R. Silva", "Silva (away)", "Silva (South)", "9 (Away)")
+  expect meaning(typed) == "Rui Silva (South United 9)"
+  expect meaning(each("4", "Reed (home)")) == "Sam Reed (North United 4)"
+}
+
+test "a name that fits two players is refused" {
+  typed = each("Silva", "9", "Silva (United)")
+  expect meaning(typed)
+    == "\"{typed}\" could be Marco Silva (North United 9) or Rui Silva (South United 9)"
+}
+
+test "an exact match doesn't win over a longer name, or over a namesake" {
+  expect meaning("Nuno") == "\"Nuno\" could be Nuno (North United 7) or Nuno Costa (South United 8)"
+  expect meaning("Sam Reed")
+    == "\"Sam Reed\" could be Sam Reed (North United 4) or Sam Reed (South United 5)"
+}
+
+test "an unknown player or team is refused" {
+  typed = each("Jones", "10", "Rui (home)", "", "(home)")
+  expect meaning(typed) == "\"{typed}\" isn't on the team sheets"
+  expect meaning("Rui (City)") == "neither team is called \"City\""
+}
