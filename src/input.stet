@@ -1,43 +1,79 @@
-// Reads a match file, line by line.
+// Reads a match file, which has the two team sheets and then the commentary.
 import unicode
 import ./match_time { MatchTime }
-import ./mistakes { Mistake, Problem, refuse_any }
+import ./mistakes { Mistake, Problem, Refusal, refuse_any }
+import ./sheets { Sheets }
+import ./teams { Teams }
 
 pub data Entry { line_number: Int, time: MatchTime, text: Text }
 
 // The entries are in the order in which they were typed.
-pub data MatchFile { entries: List<Entry> }
+pub data MatchFile { teams: Teams, entries: List<Entry> }
 
-// Carries on after a mistake, so that a refusal lists all of them.
+data SourceLine { number: Int, text: Text }
+
+// Each stage carries on after a mistake, so that a refusal lists all that it found. The later
+// stages don't run then, since their mistakes might only follow from those.
 pub fn read(input: [u8]) -> MatchFile {
-  var entries = List<Entry>(), found = List<Mistake>()
+  lines = decode(input)
+  sheets_end = lines.find_where(line => sheets.split_heading(line.text) is none) else lines.size
+  teams = read_teams(lines, sheets_end)
+  MatchFile { teams, entries: read_entries(lines[sheets_end..]) }
+}
+
+// Leaves out blank lines and comments, and turns each run of whitespace into one space.
+fn decode(input: [u8]) -> List<SourceLine> {
+  var lines = List<SourceLine>(), found = List<Mistake>()
   without_byte_order_mark = input.strip_prefix("\u{feff}") else input
   for index, bytes in without_byte_order_mark.split('\n').list() {
-    line_number = index + 1
-    {
-      line = decode(bytes)
-      if line.is_empty() or line.starts_with("#") { continue }
-      entries.push(read_entry(line, line_number))
-    } catch problem {
-      found.push(Mistake { line_number, message: problem.message })
+    line = bytes.utf8() else {
+      found.push(Mistake { line_number: index + 1, message: "the line isn't UTF-8" })
+      continue
+    }
+
+    text = unicode.words(line).join(" ")
+    if not text.is_empty() and not text.starts_with("#") {
+      lines.push(SourceLine { number: index + 1, text })
     }
   }
 
   refuse_any(found)
-  MatchFile { entries }
+  lines
 }
 
-// Turns each run of whitespace into one space, and leaves none at the ends.
-fn decode(bytes: [u8]) -> Text {
-  line = bytes.utf8() else fail Problem { message: "the line isn't UTF-8" }
-  unicode.words(line).join(" ")
+fn read_teams(lines: [SourceLine], sheets_end: Size) -> Teams {
+  var so_far = Sheets(), found = List<Mistake>()
+  for line in lines[..sheets_end] {
+    (heading, text) = sheets.split_heading(line.text) else panic("the sheets have only headings")
+    so_far.add_line(heading, text) catch problem { found.push(problem.at(line.number)) }
+  }
+
+  refuse_any(found)
+  so_far.finish() catch problem {
+    line_number = lines.get(sheets_end)?.number else lines.last()?.number else 1
+    fail Refusal { mistakes: [problem.at(line_number)] }
+  }
 }
 
-fn read_entry(line: Str, line_number: Int) -> Entry {
-  (first_word, rest) = line.cut(' ')
+fn read_entries(lines: [SourceLine]) -> List<Entry> {
+  var entries = List<Entry>(), found = List<Mistake>()
+  for line in lines {
+    entries.push(read_entry(line)) catch problem { found.push(problem.at(line.number)) }
+  }
+
+  refuse_any(found)
+  entries
+}
+
+fn read_entry(line: SourceLine) -> Entry {
+  if sheets.split_heading(line.text) is not none {
+    fail Problem { message: "the team sheets have to come before the commentary" }
+  }
+
+  (first_word, rest) = line.text.cut(' ')
   time = read_time(first_word)
   text = rest else fail Problem { message: "the entry has a time but no commentary" }
-  Entry { line_number, time, text }
+  Entry { line_number: line.number, time, text }
 }
 
 fn read_time(text: Str) -> MatchTime {

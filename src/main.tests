@@ -4,8 +4,11 @@ import server/scenarios { CommandResult, run_command, write_file }
 fn with_tool(scene: fn()) { scenarios.run(main, autostart: false, scene) }
 
 test "reads a file or standard input, and prints the entries in match order" with scenarios {
-  input = "46 Restart.\n45+3 Late chance.\n# a comment\n\n45+3 Saved.\n"
-  printed = CommandResult { stdout: "  45+3'  Late chance.\n  45+3'  Saved.\n    46'  Restart.\n" }
+  input = "home: A\naway: B\n46 Restart.\n45+3 Late chance.\n# a comment\n\n45+3 Saved.\n"
+  printed = CommandResult {
+    stdout: "A v B\n\n  45+3'  Late chance.\n  45+3'  Saved.\n    46'  Restart.\n",
+  }
+
   with_tool(() => {
     write_file("match.txt", input)
     expect run_command("match.txt") == printed
@@ -16,14 +19,15 @@ test "reads a file or standard input, and prints the entries in match order" wit
 
 test "lists every mistake, and prints no account" with scenarios {
   with_tool(() => {
-    expect run_command("", input: "1 Fine.\nsoon\u{1b} Goal.\n3\n") == CommandResult {
-      exit_code: 1,
-      stderr: """
-        commentary: line 2: expected a time such as 12', 45+2', HT or FT, but found "soon�"
-        commentary: line 3: the entry has a time but no commentary
+    expect run_command("", input: "home: A\naway: B\n1 Fine.\nsoon\u{1b} Goal.\n3\n")
+      == CommandResult {
+        exit_code: 1,
+        stderr: """
+          commentary: line 4: expected a time such as 12', 45+2', HT or FT, but found "soon�"
+          commentary: line 5: the entry has a time but no commentary
 
-        """,
-    }
+          """,
+      }
   })
 }
 

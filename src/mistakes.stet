@@ -5,6 +5,8 @@ pub data Problem { message: Text }
 
 pub data Mistake { line_number: Int, message: Text }
 
+pub fn Problem.at(self, line_number: Int) -> Mistake { Mistake { line_number, message: @message } }
+
 // The input has these mistakes, so there's no account to print.
 pub data Refusal { mistakes: List<Mistake> }
 

@@ -7,7 +7,10 @@ const time_width = 7  // This fits 120+10'.
 
 pub fn write(bytes: [u8]) -> Text {
   file = input.read(bytes)
-  rows = account.in_match_order(file.entries)
-    .map(entry => "{"{entry.time}".pad_start(time_width)}  {entry.text}")
+  var rows: List<Text> = ["{file.teams.home.text} v {file.teams.away.text}", ""]
+  for entry in account.in_match_order(file.entries) {
+    rows.push("{"{entry.time}".pad_start(time_width)}  {entry.text}")
+  }
+
   rows.map(row => "{printf.replace_control_chars(row)}\n").join("")
 }

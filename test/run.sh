@@ -2,5 +2,5 @@
 # Tests the output and exit codes of the built program, $PROGRAM. It runs in an empty folder.
 set -eu
 
-printf '46 Restart.\n45+1 Chance.\n' | "$PROGRAM" > out
-printf "  45+1'  Chance.\n    46'  Restart.\n" | diff - out
+printf 'home: A\naway: B\n46 Restart.\n45+1 Chance.\n' | "$PROGRAM" > out
+printf "A v B\n\n  45+1'  Chance.\n    46'  Restart.\n" | diff - out

@@ -1,0 +1,80 @@
+// Reads the team sheets at the top of a match file.
+import ./mistakes { Problem }
+import ./teams { Name, Player, Side, Teams }
+
+pub type Heading = home | away | starting | bench
+
+// Returns none if the line isn't part of a team sheet.
+pub fn split_heading(line: Str) -> (Heading, Str)? {
+  (word, rest) = line.cut(':')
+  (try Heading.from_name(word.trim().lower_ascii()), (try rest).trim())
+}
+
+// The team sheets as far as they've been read.
+pub type Sheets {
+  team_names: Map<Side, Name> = Map(),
+  players: List<Player> = [],
+  current: Side? = none,  // The team that a list of players belongs to.
+}
+
+pub fn Sheets.new() -> Sheets { Sheets {} }
+
+pub fn Sheets.add_line(edit self, heading: Heading, text: Str) {
+  match heading {
+    :home => @start_team(:home, text)
+    :away => @start_team(:away, text)
+    :starting => @add_players(text, is_starter: true)
+    :bench => @add_players(text, is_starter: false)
+  }
+}
+
+pub fn Sheets.finish(self) -> Teams {
+  Teams { home: @team_name(:home), away: @team_name(:away), players: @players }
+}
+
+fn Sheets.team_name(self, side: Side) -> Name {
+  @team_names.get(side) else fail Problem {
+    message: "expected a team sheet that starts with \"{side.name}: TEAM\" before the commentary",
+  }
+}
+
+fn Sheets.start_team(edit self, side: Side, name: Str) {
+  @current = side
+  if @team_names.has(side) {
+    fail Problem { message: "there's already one {side.name} team" }
+  }
+
+  @team_names[side] = Name(name)
+  if name.is_empty() { fail Problem { message: "the {side.name} team has no name" } }
+}
+
+fn Sheets.add_players(edit self, list: Str, is_starter: Bool) {
+  side = @current
+    else fail Problem { message: "expected \"home:\" or \"away:\" before the players" }
+  for item in list.split(',') {
+    if item.is_blank() { continue }
+    player = read_player(item.trim(), side, is_starter)
+
+    // This is what lets a reporter name any player, even one with a namesake on the same team.
+    if @players.any(other => other.side == side and other.number == player.number) {
+      fail Problem { message: "two {side.name} players have the number {player.number}" }
+    }
+
+    @players.push(player)
+  }
+}
+
+fn read_player(item: Str, side: Side, is_starter: Bool) -> Player {
+  (digits, rest) = item.cut(' ')
+  name = Name(rest else "")
+  if digits.parse_digits(10) is some(number) and is_one_name(name) {
+    return Player { side, number, name, is_starter }
+  }
+
+  fail Problem { message: "expected a shirt number and a name, but found \"{item}\"" }
+}
+
+// A number inside a name means that a comma was left out, and two players would be read as one.
+fn is_one_name(name: Name) -> Bool {
+  not name.words.is_empty() and name.words.all(word => word.key.parse_digits(10) is none)
+}
