@@ -1,11 +1,12 @@
 // Reads a match file, which has the two team sheets and then the commentary.
 import unicode
+import ./marks { Part }
 import ./match_time { MatchTime }
 import ./mistakes { Mistake, Problem, Refusal, refuse_any }
 import ./sheets { Sheets }
 import ./teams { Teams }
 
-pub data Entry { line_number: Int, time: MatchTime, text: Text }
+pub data Entry { line_number: Int, time: MatchTime, parts: List<Part> }
 
 // The entries are in the order in which they were typed.
 pub data MatchFile { teams: Teams, entries: List<Entry> }
@@ -18,7 +19,7 @@ pub fn read(input: [u8]) -> MatchFile {
   lines = decode(input)
   sheets_end = lines.find_where(line => sheets.split_heading(line.text) is none) else lines.size
   teams = read_teams(lines, sheets_end)
-  MatchFile { teams, entries: read_entries(lines[sheets_end..]) }
+  MatchFile { teams, entries: read_entries(lines[sheets_end..], teams) }
 }
 
 // Leaves out blank lines and comments, and turns each run of whitespace into one space.
@@ -55,17 +56,17 @@ fn read_teams(lines: [SourceLine], sheets_end: Size) -> Teams {
   }
 }
 
-fn read_entries(lines: [SourceLine]) -> List<Entry> {
+fn read_entries(lines: [SourceLine], teams: Teams) -> List<Entry> {
   var entries = List<Entry>(), found = List<Mistake>()
   for line in lines {
-    entries.push(read_entry(line)) catch problem { found.push(problem.at(line.number)) }
+    entries.push(read_entry(line, teams)) catch problem { found.push(problem.at(line.number)) }
   }
 
   refuse_any(found)
   entries
 }
 
-fn read_entry(line: SourceLine) -> Entry {
+fn read_entry(line: SourceLine, teams: Teams) -> Entry {
   if sheets.split_heading(line.text) is not none {
     fail Problem { message: "the team sheets have to come before the commentary" }
   }
@@ -73,7 +74,7 @@ fn read_entry(line: SourceLine) -> Entry {
   (first_word, rest) = line.text.cut(' ')
   time = read_time(first_word)
   text = rest else fail Problem { message: "the entry has a time but no commentary" }
-  Entry { line_number: line.number, time, text }
+  Entry { line_number: line.number, time, parts: marks.read(text, teams) }
 }
 
 fn read_time(text: Str) -> MatchTime {

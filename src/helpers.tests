@@ -1,0 +1,29 @@
+// Helpers for tests that run commentary through the whole report.
+import ./report
+
+// This takes up six lines, so the first entry is on line 7.
+pub const team_sheets = """
+  home: Town
+  starting: 4 Tom Ashby, 7 Ben Okafor, 9 Marco Silva
+  bench: 12 Jin Park, 14 Luuk de Jong
+  away: Park Rovers
+  starting: 5 Ed Novak, 8 Jan Müller, 9 Rui Silva
+  bench: 15 Sean O'Neil
+  """
+
+fn report_on(entries: [Str]) -> Text { report.write("{team_sheets}\n{entries.join("\n")}") }
+
+// The lines of commentary that are printed for these entries, without their indentation.
+pub fn printed(entries: [Str]) -> List<Text> {
+  output = report_on(entries)
+  commentary = output.split_text("\n\n").get(1) else panic("the commentary follows the heading")
+  commentary.lines().map(line => Text(line.trim()))
+}
+
+pub fn mistakes_in(entries: [Str]) -> List<Text> {
+  _ = report_on(entries) catch refusal {
+    return refusal.mistakes.map(mistake => "{mistake.line_number}: {mistake.message}")
+  }
+
+  []
+}

@@ -1,0 +1,40 @@
+import ./helpers { mistakes_in, printed }
+
+test "a mark is printed as the names on the team sheet" {
+  expect printed([
+    `3 {goal: okafor} scores!`,
+    `5 Off {Own Goal:Muller}, and in.`,
+    `7 {yellow: 9 (away)} and { red : M. Silva } clash.`,
+    `9 It's {sub: Park for Ashby}.`,
+  ])
+    == [
+      "3'  Ben Okafor scores!",
+      "5'  Off Jan Müller, and in.",
+      "7'  Rui Silva and Marco Silva clash.",
+      "9'  It's Jin Park for Tom Ashby.",
+    ]
+}
+
+test "a mark that can't be read is a mistake" {
+  mark = each(`{}`, `{gaol: Ashby}`, `{goal}`, `{goal Ashby}`, `{Ashby}`)
+  expect mistakes_in(["3 {mark}"]) == ["7: {mark} isn't a mark"]
+}
+
+test "braces have to pair up" {
+  expect mistakes_in([`1 {goal: Ashby`, `2 {goal: {red: Novak}`, `3 goal: Ashby}`])
+    == [`7: a mark has no closing "}"`, `8: a mark has no closing "}"`, `9: a "}" closes no mark`]
+}
+
+test "a name isn't guessed from who is on the field, or from the other name in a substitution" {
+  message = `"Silva" could be Marco Silva (Town 9) or Rui Silva (Park Rovers 9)`
+  expect mistakes_in([`1 {red: Rui Silva}`, `2 {goal: Silva}`, `3 {sub: Park for Silva}`])
+    == ["8: {message}", "9: {message}"]
+}
+
+test "a substitution needs two players of one team" {
+  expect mistakes_in([`1 {sub: Park}`, `2 {sub: Park for Novak}`, `3 {sub: Park for 12}`]) == [
+    `7: a substitution is written {sub: PLAYER ON for PLAYER OFF}`,
+    "8: Jin Park (Town 12) can't come on for Ed Novak (Park Rovers 5)",
+    "9: Jin Park (Town 12) can't come on for Jin Park (Town 12)",
+  ]
+}
