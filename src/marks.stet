@@ -3,9 +3,25 @@ import ./events { Event, Goal }
 import ./mistakes { Problem }
 import ./teams { Teams }
 
-pub type Part = prose(Text) | event(Event)
+pub type Part = prose(Text) | score | event(Event)
 
 pub fn read(text: Str, teams: Teams) -> List<Part> {
+  parts = split_at_marks(text, teams)
+  if has_score_between_goals(parts) {
+    fail Problem { message: "\{score} is between two goals, so give each goal an entry of its own" }
+  }
+
+  parts
+}
+
+// A line has one score, which counts all of its goals, so it would be wrong in such a place.
+fn has_score_between_goals(parts: [Part]) -> Bool {
+  first = parts.find_where(part => part is :event(:goal(_))) else return false
+  last = parts.find_last_where(part => part is :event(:goal(_))) else return false
+  parts[first..last].any(part => part is :score)
+}
+
+fn split_at_marks(text: Str, teams: Teams) -> List<Part> {
   var parts = List<Part>(), rest = text
   loop {
     (prose, opened) = rest.cut('{')
@@ -31,7 +47,11 @@ fn read_mark(mark: Str, teams: Teams) -> Part {
 }
 
 fn part_of(keywords: [Str], body: Str?, teams: Teams) -> Part? {
-  :event(try read_event(keywords, try body, teams))
+  match (keywords, body) {
+    (["score"], none) => :score
+    (_, some(who)) => :event(try read_event(keywords, who, teams))
+    else => none
+  }
 }
 
 fn read_event(keywords: [Str], who: Str, teams: Teams) -> Event? {

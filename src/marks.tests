@@ -8,15 +8,15 @@ test "a mark is printed as the names on the team sheet" {
     `9 It's {sub: Park for Ashby}.`,
   ])
     == [
-      "3'  Ben Okafor scores!",
-      "5'  Off Jan Müller, and in.",
-      "7'  Rui Silva and Marco Silva clash.",
-      "9'  It's Jin Park for Tom Ashby.",
+      "3'  1-0  Ben Okafor scores!",
+      "5'  2-0  Off Jan Müller, and in.",
+      "7'  2-0  Rui Silva and Marco Silva clash.",
+      "9'  2-0  It's Jin Park for Tom Ashby.",
     ]
 }
 
 test "a mark that can't be read is a mistake" {
-  mark = each(`{}`, `{gaol: Ashby}`, `{goal}`, `{goal Ashby}`, `{Ashby}`)
+  mark = each(`{}`, `{gaol: Ashby}`, `{goal}`, `{goal Ashby}`, `{Ashby}`, `{score: 1-0}`)
   expect mistakes_in(["3 {mark}"]) == ["7: {mark} isn't a mark"]
 }
 

@@ -1,0 +1,66 @@
+// The score at each line of the commentary.
+import ./events { Goal }
+import ./input { Entry }
+import ./marks { Part }
+import ./teams { Side }
+
+pub data Score { home: Int = 0, away: Int = 0 }
+
+pub Score is Shown {
+  fn text(self) -> Text { "{@home}-{@away}" }
+}
+
+// A goal is a side's if its own player scored it, or if an opponent scored an own goal.
+spec fn is_goal_for(part: Part, side: Side) -> Bool {
+  part is :event(:goal(goal))
+    and if goal.is_own_goal { goal.scorer.side != side } else { goal.scorer.side == side }
+}
+
+spec fn goals_in(parts: [Part], side: Side) -> Int { parts.count(part => is_goal_for(part, side)) }
+
+pub spec fn is_score_of(score: Score, lines: [Entry]) -> Bool {
+  score.home == lines.sum(line => goals_in(line.parts, :home))
+    and score.away == lines.sum(line => goals_in(line.parts, :away))
+}
+
+pub fn credited_side(goal: Goal) -> Side {
+  if goal.is_own_goal { goal.scorer.side.opponent } else { goal.scorer.side }
+}
+
+// A line's score includes the goals on that line.
+pub fn running_scores(lines: [Entry]) -> List<Score> {
+  claim result.size == lines.size
+  claim every at, score in result { is_score_of(score, lines[..at + 1]) }
+
+  // Neither side ever loses a goal from one line to the next.
+  claim every at in 1..result.size {
+    result[at - 1].home <= result[at].home and result[at - 1].away <= result[at].away
+  }
+
+  var scores = List<Score>(), score = Score {}
+  for at, line in lines {
+    invariant is_score_of(score, lines[..at])
+    invariant scores.size == at and (at == 0 or scores[at - 1] == score)
+
+    score = score.after(line.parts)
+    scores.push(score)
+  }
+
+  scores
+}
+
+fn Score.after(self, parts: [Part]) -> Score {
+  claim result.home == @home + goals_in(parts, :home)
+  claim result.away == @away + goals_in(parts, :away)
+
+  var score = self
+  for part in parts {
+    :event(:goal(goal)) = part else continue
+    match credited_side(goal) {
+      :home => score.home += 1
+      :away => score.away += 1
+    }
+  }
+
+  score
+}
