@@ -1,12 +1,12 @@
 // Reads a match file, which has the two team sheets and then the commentary.
 import unicode
-import ./marks { Part }
+import ./marks { Piece }
 import ./match_time { MatchTime }
 import ./mistakes { Mistake, Problem, Refusal, refuse_any }
 import ./sheets { Sheets }
 import ./teams { Teams }
 
-pub data Entry { line_number: Int, time: MatchTime, parts: List<Part> }
+pub data Entry { line_number: Int, time: MatchTime, pieces: List<Piece> }
 
 // The entries are in the order in which they were typed.
 pub data MatchFile { teams: Teams, entries: List<Entry> }
@@ -72,13 +72,7 @@ fn read_entry(line: SourceLine, teams: Teams) -> Entry {
   }
 
   (first_word, rest) = line.text.cut(' ')
-  time = read_time(first_word)
+  time = match_time.read(first_word)
   text = rest else fail Problem { message: "the entry has a time but no commentary" }
-  Entry { line_number: line.number, time, parts: marks.read(text, teams) }
-}
-
-fn read_time(text: Str) -> MatchTime {
-  match_time.parse(text) else fail Problem {
-    message: "expected a time such as 12', 45+2', HT or FT, but found \"{text}\"",
-  }
+  Entry { line_number: line.number, time, pieces: marks.read(text, teams, time) }
 }

@@ -1,36 +1,46 @@
 // Reads the marks in braces inside an entry's sentences, such as {goal: Silva}.
-import ./events { Event, Goal }
+import ./events { Credit, Event, Goal }
+import ./lines { Part }
+import ./match_time { MatchTime }
 import ./mistakes { Problem }
 import ./teams { Teams }
 
-pub type Part = prose(Text) | score | event(Event)
+pub type Piece = part(Part) | correction(Correction)
 
-pub fn read(text: Str, teams: Teams) -> List<Part> {
-  parts = split_at_marks(text, teams)
-  if has_score_between_goals(parts) {
+pub type Correction = cancel(GoalReference) | change(GoalReference, Credit)
+
+// The number counts the goals that were reported in that minute, in the order of their typing.
+pub data GoalReference { time: MatchTime, number: GoalNumber? }
+pub type GoalNumber = Int where it >= 1
+
+// `now` is the time of the entry that the text is in.
+pub fn read(text: Str, teams: Teams, now: MatchTime) -> List<Piece> {
+  pieces = split_at_marks(text, teams, now)
+  if has_score_between_goals(pieces) {
     fail Problem { message: "\{score} is between two goals, so give each goal an entry of its own" }
   }
 
-  parts
+  pieces
 }
 
 // A line has one score, which counts all of its goals, so it would be wrong in such a place.
-fn has_score_between_goals(parts: [Part]) -> Bool {
-  first = parts.find_where(part => part is :event(:goal(_))) else return false
-  last = parts.find_last_where(part => part is :event(:goal(_))) else return false
-  parts[first..last].any(part => part is :score)
+fn has_score_between_goals(pieces: [Piece]) -> Bool {
+  first = pieces.find_where(piece => piece is :part(:event(:goal(_)))) else return false
+  last = pieces.find_last_where(piece => piece is :part(:event(:goal(_)))) else return false
+  pieces[first..last].any(piece => piece is :part(:score))
 }
 
-fn split_at_marks(text: Str, teams: Teams) -> List<Part> {
-  var parts = List<Part>(), rest = text
+fn split_at_marks(text: Str, teams: Teams, now: MatchTime) -> List<Piece> {
+  var pieces = List<Piece>(), rest = text
   loop {
     (prose, opened) = rest.cut('{')
     if prose.has('}') { fail Problem { message: "a \"}\" closes no mark" } }
-    if not prose.is_empty() { parts.push(:prose(prose)) }
-    some(from_mark) = opened else return parts
+    if not prose.is_empty() { pieces.push(:part(:prose(prose))) }
+    some(from_mark) = opened else return pieces
     (mark, closed) = from_mark.cut('}')
     if closed is some(after) and not mark.has('{') {
-      parts.push(read_mark(mark, teams))
+      pieces.push(read_mark(mark, teams, now)
+        else fail Problem { message: "\{{mark}} isn't a mark" })
       rest = after
     } else {
       fail Problem { message: "a mark has no closing \"}\"" }
@@ -39,28 +49,35 @@ fn split_at_marks(text: Str, teams: Teams) -> List<Part> {
 }
 
 // A mark has keywords, and after a colon, the players that it's about.
-fn read_mark(mark: Str, teams: Teams) -> Part {
+fn read_mark(mark: Str, teams: Teams, now: MatchTime) -> Piece? {
   (head, body) = mark.cut(':')
   lowered = head.lower_ascii()
-  part_of(lowered.words().list(), body?.trim(), teams)
-    else fail Problem { message: "\{{mark}} isn't a mark" }
-}
-
-fn part_of(keywords: [Str], body: Str?, teams: Teams) -> Part? {
-  match (keywords, body) {
-    (["score"], none) => :score
-    (_, some(who)) => :event(try read_event(keywords, who, teams))
+  keywords = lowered.words().list()
+  match (keywords[..], body?.trim()) {
+    (["score"], none) => :part(:score)
+    (["cancel", goal], none) => :correction(:cancel(read_goal_reference(goal, now)))
+    (["change", goal, "to", ..], some(who)) => {
+      credit = try read_credit(keywords[3..], who, teams)
+      :correction(:change(read_goal_reference(goal, now), credit))
+    }
+    (_, some(who)) => :part(:event(try read_event(keywords, who, teams)))
     else => none
   }
 }
 
 fn read_event(keywords: [Str], who: Str, teams: Teams) -> Event? {
   match keywords {
-    ["goal"] => :goal(Goal { scorer: teams.resolve(who), is_own_goal: false })
-    ["own", "goal"] => :goal(Goal { scorer: teams.resolve(who), is_own_goal: true })
     ["yellow"] => :card(:yellow, teams.resolve(who))
     ["red"] => :card(:red, teams.resolve(who))
     ["sub"] => read_substitution(who, teams)
+    else => :goal(Goal { credit: try read_credit(keywords, who, teams) })
+  }
+}
+
+fn read_credit(keywords: [Str], who: Str, teams: Teams) -> Credit? {
+  match keywords {
+    ["goal"] => Credit { scorer: teams.resolve(who), is_own_goal: false }
+    ["own", "goal"] => Credit { scorer: teams.resolve(who), is_own_goal: true }
     else => none
   }
 }
@@ -77,4 +94,24 @@ fn read_substitution(who: Str, teams: Teams) -> Event {
   }
 
   :substitution(on, off)
+}
+
+fn read_goal_reference(text: Str, now: MatchTime) -> GoalReference {
+  (time_text, number_text) = text.cut('#')
+  time = read_past_time(time_text, now)
+  some(digits) = number_text else return GoalReference { time, number: none }
+  if digits.parse_digits(10) is some(number) and number >= 1 {
+    return GoalReference { time, number }
+  }
+
+  fail Problem { message: "expected a goal such as 12 or 12#2, but found \"{text}\"" }
+}
+
+fn read_past_time(text: Str, now: MatchTime) -> MatchTime {
+  time = match_time.read(text)
+  if now.is_before(time) {
+    fail Problem { message: "an entry at {now} can't correct {time}, which is later" }
+  }
+
+  time
 }

@@ -1,4 +1,5 @@
 // The match clock, as reporters write it: 12', 45+2', HT or FT.
+import ./mistakes { Problem }
 
 pub type Minute = Int where 0 <= it <= 120  // Extra time ends with the 120th minute.
 pub type AddedMinutes = Int where it >= 0
@@ -8,8 +9,14 @@ pub type MatchTime = play(minute: Minute, added: AddedMinutes) | half_time | ful
 // The minutes that end a period, which are the only ones that can have added time.
 const period_ends = [45, 90, 105, 120]
 
+pub fn read(text: Str) -> MatchTime {
+  parse(text) else fail Problem {
+    message: "expected a time such as 12', 45+2', HT or FT, but found \"{text}\"",
+  }
+}
+
 // The apostrophe is optional, and may also stand before the plus sign, as in 45'+2'.
-pub fn parse(text: Str) -> MatchTime? {
+fn parse(text: Str) -> MatchTime? {
   if text.equals_no_case_ascii("HT") { return :half_time }
   if text.equals_no_case_ascii("FT") { return :full_time }
 

@@ -1,21 +1,24 @@
 // Turns a match file into the text that's printed.
 import printf
 import ./account { Account }
+import ./corrections
 import ./input
-import ./marks { Part }
+import ./lines { Line, Part }
 import ./scoring { Score }
 
 const time_width = 7  // This fits 120+10'.
 
 pub fn write(bytes: [u8]) -> Text {
   file = input.read(bytes)
-  account = Account(file.entries)
+  account = Account(corrections.apply(file.entries))
   var rows: List<Text> = ["{file.teams.home.text} v {file.teams.away.text}", ""]
   for at, line in account.lines {
     score = account.scores[at]
-    time = "{line.time}".pad_start(time_width)
+    margin = "{"{line.time}".pad_start(time_width)}  {score}  "
     text = line.parts.map(part => part_text(part, score)).join("")
-    rows.push("{time}  {score}  {text}")
+    rows.push(margin + text)
+    indent = " ".repeat(margin.size)
+    for note in correction_notes(line) { rows.push("{indent}* {note}") }
   }
 
   rows.map(row => "{printf.replace_control_chars(row)}\n").join("")
@@ -23,8 +26,22 @@ pub fn write(bytes: [u8]) -> Text {
 
 fn part_text(part: Part, score: Score) -> Text {
   match part {
-    :prose(text) => text
+    :prose(text) | :verbatim(text) => text
     :score => "{score}"
     :event(event) => event.player_names()
   }
+}
+
+fn correction_notes(line: Line) -> List<Text> {
+  var notes = List<Text>()
+  for event in line.events() {
+    :goal(goal) = event else continue
+    for change in goal.changes {
+      notes.push("Changed at {change.time} from {change.from} to {change.to}.")
+    }
+
+    if goal.canceled_at is some(time) { notes.push("{goal.credit} was canceled at {time}.") }
+  }
+
+  notes
 }

@@ -1,7 +1,6 @@
 // The score at each line of the commentary.
-import ./events { Goal }
-import ./input { Entry }
-import ./marks { Part }
+import ./events { Credit, Goal }
+import ./lines { Line, Part }
 import ./teams { Side }
 
 pub data Score { home: Int = 0, away: Int = 0 }
@@ -10,25 +9,25 @@ pub Score is Shown {
   fn text(self) -> Text { "{@home}-{@away}" }
 }
 
-// A goal is a side's if its own player scored it, or if an opponent scored an own goal.
+// A goal that stands is a side's if its own player scored it, or if an opponent scored an own goal.
 spec fn is_goal_for(part: Part, side: Side) -> Bool {
-  part is :event(:goal(goal))
-    and if goal.is_own_goal { goal.scorer.side != side } else { goal.scorer.side == side }
+  part is :event(:goal(Goal { credit, canceled_at: none, .. }))
+    and if credit.is_own_goal { credit.scorer.side != side } else { credit.scorer.side == side }
 }
 
 spec fn goals_in(parts: [Part], side: Side) -> Int { parts.count(part => is_goal_for(part, side)) }
 
-pub spec fn is_score_of(score: Score, lines: [Entry]) -> Bool {
+pub spec fn is_score_of(score: Score, lines: [Line]) -> Bool {
   score.home == lines.sum(line => goals_in(line.parts, :home))
     and score.away == lines.sum(line => goals_in(line.parts, :away))
 }
 
-pub fn credited_side(goal: Goal) -> Side {
-  if goal.is_own_goal { goal.scorer.side.opponent } else { goal.scorer.side }
+pub fn credited_side(credit: Credit) -> Side {
+  if credit.is_own_goal { credit.scorer.side.opponent } else { credit.scorer.side }
 }
 
 // A line's score includes the goals on that line.
-pub fn running_scores(lines: [Entry]) -> List<Score> {
+pub fn running_scores(lines: [Line]) -> List<Score> {
   claim result.size == lines.size
   claim every at, score in result { is_score_of(score, lines[..at + 1]) }
 
@@ -56,7 +55,8 @@ fn Score.after(self, parts: [Part]) -> Score {
   var score = self
   for part in parts {
     :event(:goal(goal)) = part else continue
-    match credited_side(goal) {
+    if goal.canceled_at is not none { continue }
+    match credited_side(goal.credit) {
       :home => score.home += 1
       :away => score.away += 1
     }

@@ -1,0 +1,15 @@
+// A line of the account, as it stands once the corrections are applied.
+import ./events { Event }
+import ./match_time { MatchTime }
+
+pub type Part =
+  | prose(Text)     // The reporter's own words.
+  | verbatim(Text)  // Words that stand in for a mark.
+  | score
+  | event(Event)
+
+pub data Line { time: MatchTime, parts: List<Part> }
+
+pub fn Line.events(self) -> List<Event> {
+  @parts.filter_map(part => if part is :event(event) { event } else { none })
+}
