@@ -60,6 +60,11 @@ fn Draft.correct(edit self, line: Size, correction: Correction) {
       change_credit(edit @standing_goal(reference), credit, now)
       credit.scorer.name.text
     }
+    :add(time, event) => {
+      added = @start_line(Line { time, parts: [], added_at: now })
+      @add_part(added, :event(event))
+      event.player_names()
+    }
   }
 
   @add_part(line, :verbatim(words))

@@ -96,3 +96,40 @@ test "a correction that can't be read is a mistake" {
       `11: {cancel 10: Okafor} isn't a mark`,
     ]
 }
+
+test "a missed event gets a line at its own time, and counts from there" {
+  expect printed([
+    `30 {score}`,
+    `HT {score}`,
+    `50 We missed {add 45+2 goal: Novak}, and {add 30 yellow: Ashby}.`,
+    `51 Also {add HT sub: Park for Okafor}.`,
+  ])
+    == [
+      "30'  0-0  0-0",
+      "30'  0-0  Yellow card: Tom Ashby.",
+      "* Added at 50'.",
+      "45+2'  0-1  Goal: Ed Novak.",
+      "* Added at 50'.",
+      "HT  0-1  0-1",
+      "HT  0-1  Substitution: Jin Park for Ben Okafor.",
+      "* Added at 51'.",
+      "50'  0-1  We missed Ed Novak, and Tom Ashby.",
+      "51'  0-1  Also Jin Park for Ben Okafor.",
+    ]
+}
+
+test "an added goal can be corrected in its turn" {
+  expect printed([`20 {add 10 goal: Novak}`, `30 {change 10 to own goal: Novak}`]) == [
+    "10'  1-0  Own goal: Ed Novak.",
+    "* Added at 20'.",
+    "* Changed at 30' from Ed Novak's goal to Ed Novak's own goal.",
+    "20'  1-0  Ed Novak",
+    "30'  1-0  Ed Novak",
+  ]
+}
+
+test "a goal that's added at the entry's own time counts in its score, and can't be any later" {
+  expect printed([`20 {add 20 goal: Novak}, {score}`]) == ["20'  0-1  Ed Novak, 0-1"]
+  expect mistakes_in([`45+3 {add 46 goal: Novak}`])
+    == ["7: an entry at 45+3' can't correct 46', which is later"]
+}

@@ -26,3 +26,12 @@ pub fn Event.player_names(self) -> Text {
     :substitution(on, off) => "{on.name.text} for {off.name.text}"
   }
 }
+
+pub fn Event.label(self) -> Str {
+  match self {
+    :goal(goal) => if goal.credit.is_own_goal { "Own goal" } else { "Goal" }
+    :card(:yellow, _) => "Yellow card"
+    :card(:red, _) => "Red card"
+    :substitution(_, _) => "Substitution"
+  }
+}

@@ -8,7 +8,11 @@ pub type Part =
   | score
   | event(Event)
 
-pub data Line { time: MatchTime, parts: List<Part> }
+pub data Line {
+  time: MatchTime,
+  parts: List<Part>,
+  added_at: MatchTime? = none,  // A line that a correction added has just the missed event.
+}
 
 pub fn Line.events(self) -> List<Event> {
   @parts.filter_map(part => if part is :event(event) { event } else { none })

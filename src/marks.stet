@@ -7,7 +7,7 @@ import ./teams { Teams }
 
 pub type Piece = part(Part) | correction(Correction)
 
-pub type Correction = cancel(GoalReference) | change(GoalReference, Credit)
+pub type Correction = cancel(GoalReference) | change(GoalReference, Credit) | add(MatchTime, Event)
 
 // The number counts the goals that were reported in that minute, in the order of their typing.
 pub data GoalReference { time: MatchTime, number: GoalNumber? }
@@ -59,6 +59,13 @@ fn read_mark(mark: Str, teams: Teams, now: MatchTime) -> Piece? {
     (["change", goal, "to", ..], some(who)) => {
       credit = try read_credit(keywords[3..], who, teams)
       :correction(:change(read_goal_reference(goal, now), credit))
+    }
+    (["add", time_text, ..], some(who)) => {
+      event = try read_event(keywords[2..], who, teams)
+      time = read_past_time(time_text, now)
+
+      // What happened at the entry's own time belongs on its line, and counts in its score.
+      if time == now { :part(:event(event)) } else { :correction(:add(time, event)) }
     }
     (_, some(who)) => :part(:event(try read_event(keywords, who, teams)))
     else => none

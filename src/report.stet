@@ -15,13 +15,20 @@ pub fn write(bytes: [u8]) -> Text {
   for at, line in account.lines {
     score = account.scores[at]
     margin = "{"{line.time}".pad_start(time_width)}  {score}  "
-    text = line.parts.map(part => part_text(part, score)).join("")
-    rows.push(margin + text)
+    rows.push(margin + line_text(line, score))
     indent = " ".repeat(margin.size)
     for note in correction_notes(line) { rows.push("{indent}* {note}") }
   }
 
   rows.map(row => "{printf.replace_control_chars(row)}\n").join("")
+}
+
+fn line_text(line: Line, score: Score) -> Text {
+  if line.added_at is none {
+    return line.parts.map(part => part_text(part, score)).join("")
+  }
+
+  line.events().map(event => "{event.label()}: {event.player_names()}.").join("")
 }
 
 fn part_text(part: Part, score: Score) -> Text {
@@ -34,6 +41,7 @@ fn part_text(part: Part, score: Score) -> Text {
 
 fn correction_notes(line: Line) -> List<Text> {
   var notes = List<Text>()
+  if line.added_at is some(time) { notes.push("Added at {time}.") }
   for event in line.events() {
     :goal(goal) = event else continue
     for change in goal.changes {
