@@ -2,6 +2,7 @@
 import printf
 import ./account { Account }
 import ./corrections
+import ./flags
 import ./input
 import ./lines { Line, Part }
 import ./scoring { Score }
@@ -11,6 +12,7 @@ const time_width = 7  // This fits 120+10'.
 pub fn write(bytes: [u8]) -> Text {
   file = input.read(bytes)
   account = Account(corrections.apply(file.entries))
+  flags_by_line = flags.find(account.lines, file.teams)
   var rows: List<Text> = ["{file.teams.home.text} v {file.teams.away.text}", ""]
   for at, line in account.lines {
     score = account.scores[at]
@@ -18,6 +20,7 @@ pub fn write(bytes: [u8]) -> Text {
     rows.push(margin + line_text(line, score))
     indent = " ".repeat(margin.size)
     for note in correction_notes(line) { rows.push("{indent}* {note}") }
+    for flag in flags_by_line[at] { rows.push("{indent}! {flag}") }
   }
 
   rows.map(row => "{printf.replace_control_chars(row)}\n").join("")

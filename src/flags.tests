@@ -1,0 +1,67 @@
+import ./helpers { printed }
+
+// Each flag, after the time of the line that it's under.
+fn flags_on(entries: [Str]) -> List<Text> {
+  var flags = List<Text>(), time = ""
+  for row in printed(entries) {
+    if row.starts_with("! ") {
+      flags.push("{time} {row[2..]}")
+    } else if not row.starts_with("* ") {
+      time = row.cut(' ').0
+    }
+  }
+
+  flags
+}
+
+test "a goal by a player who isn't on the field is flagged, and still counts" {
+  expect printed([`10 {goal: Park}`])
+    == ["10'  1-0  Jin Park", "! Jin Park (Town 12) was on the bench."]
+}
+
+test "a substitution swaps who may be involved, even within a minute" {
+  expect flags_on([
+    `60 {goal: Ashby}`,
+    `60 {sub: Park for Ashby}, and {goal: Park}`,
+    `60 {yellow: Ashby}`,
+  ]) == ["60' Tom Ashby (Town 4) had been substituted at 60'."]
+}
+
+test "a red card or a second yellow takes a player off for good" {
+  expect flags_on([
+    `10 {red: Novak} {yellow: Ashby}`,
+    `20 {goal: Ashby}`,
+    `30 {yellow: Ashby}, and so {red: Ashby}`,
+    `40 {sub: Novak for Muller}`,
+    `50 {own goal: Novak} {red: Ashby}`,
+  ])
+    == [
+      "40' Ed Novak (Park Rovers 5) had been sent off at 10'.",
+      "50' Ed Novak (Park Rovers 5) had been sent off at 10'.",
+      "50' Tom Ashby (Town 4) had been sent off at 30'.",
+    ]
+}
+
+test "a substitution that's the wrong way round is flagged, and changes nothing" {
+  expect flags_on([`60 {sub: Ashby for Park}`, `61 {goal: Ashby}`, `62 {sub: Park for Ashby}`]) == [
+    "60' Tom Ashby (Town 4) was already on the field.",
+    "60' Jin Park (Town 12) was on the bench.",
+  ]
+}
+
+test "a substituted player who returns is flagged just once" {
+  expect flags_on([`60 {sub: Park for Ashby}`, `70 {sub: Ashby for Okafor}`, `80 {goal: Ashby}`])
+    == ["70' Tom Ashby (Town 4) had been substituted at 60'."]
+}
+
+test "a new scorer is checked at the time of the goal, and not of the correction" {
+  entries: List<Str> = [`10 {goal: Okafor}`, `60 {sub: Park for Ashby}`]
+  expect flags_on(entries + [`70 {change 10 to goal: Ashby}`]).is_empty()
+  expect flags_on(entries + [`70 {change 10 to goal: Park}`])
+    == ["10' Jin Park (Town 12) was on the bench."]
+}
+
+test "a missed substitution clears one flag and raises another" {
+  expect flags_on([`70 {goal: Park}`, `75 {goal: Ashby}`, `80 {add 60 sub: Park for Ashby}`])
+    == ["75' Tom Ashby (Town 4) had been substituted at 60'."]
+}
