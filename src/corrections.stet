@@ -5,6 +5,7 @@ import ./lines { Line, Part }
 import ./marks { Correction, GoalReference }
 import ./match_time { MatchTime }
 import ./mistakes { Mistake, Problem, refuse_any }
+import ./teams { Player }
 
 data Place { line: Size, part: Size }
 
@@ -50,24 +51,31 @@ fn Draft.add_part(edit self, index: Size, take part: Part) {
 // `line` is the one that the correction is written in.
 fn Draft.correct(edit self, line: Size, correction: Correction) {
   now = @lines[line].time
-  words = match correction {
+  match correction {
     :cancel(reference) => {
       edit goal = @standing_goal(reference)
       goal.canceled_at = now
-      "{goal.credit}"
+      credit = goal.credit
+      @add_words(line, "{credit}", [credit.scorer])
     }
     :change(reference, credit) => {
-      change_credit(edit @standing_goal(reference), credit, now)
-      credit.scorer.name.text
+      edit goal = @standing_goal(reference)
+      former_scorer = goal.credit.scorer
+      change_credit(edit goal, credit, now)
+      @add_words(line, credit.scorer.name.text, [former_scorer, credit.scorer])
     }
     :add(time, event) => {
       added = @start_line(Line { time, parts: [], added_at: now })
       @add_part(added, :event(event))
-      event.player_names()
+      @add_words(line, event.player_names(), event.players())
     }
   }
+}
 
+// Adds the words that are printed in place of a correction about these players.
+fn Draft.add_words(edit self, line: Size, words: Str, players: [Player]) {
   @add_part(line, :verbatim(words))
+  @lines[line].corrected_players.extend(players)
 }
 
 fn change_credit(edit goal: Goal, credit: Credit, now: MatchTime) {

@@ -18,14 +18,16 @@ pub data Goal { credit: Credit, changes: List<Change> = [], canceled_at: MatchTi
 
 pub type Event = goal(Goal) | card(Card, Player) | substitution(on: Player, off: Player)
 
-// The players that an event involves, as they're printed in place of its mark.
-pub fn Event.player_names(self) -> Text {
+pub fn Event.players(self) -> List<Player> {
   match self {
-    :goal(goal) => goal.credit.scorer.name.text
-    :card(_, player) => player.name.text
-    :substitution(on, off) => "{on.name.text} for {off.name.text}"
+    :goal(goal) => [goal.credit.scorer]
+    :card(_, player) => [player]
+    :substitution(on, off) => [on, off]
   }
 }
+
+// What's printed in place of the event's mark. For a substitution, that's "Park for Ashby".
+pub fn Event.player_names(self) -> Text { @players().map(player => player.name.text).join(" for ") }
 
 pub fn Event.label(self) -> Str {
   match self {

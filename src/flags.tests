@@ -65,3 +65,47 @@ test "a missed substitution clears one flag and raises another" {
   expect flags_on([`70 {goal: Park}`, `75 {goal: Ashby}`, `80 {add 60 sub: Park for Ashby}`])
     == ["75' Tom Ashby (Town 4) had been substituted at 60'."]
 }
+
+test "a name without a mark is flagged too" {
+  expect flags_on([
+    `10 Ashby finds Okafor.`,
+    `20 Park's shot is saved, and Park has another go.`,
+    `60 {sub: Park for Ashby}`,
+    `70 Park finds ASHBY.`,
+  ])
+    == [
+      "20' Jin Park (Town 12) was on the bench.",
+      "70' Tom Ashby (Town 4) had been substituted at 60'.",
+    ]
+}
+
+test "a name is found however it's written" {
+  sentence = each("De Jong runs.", "It's de Jong.", "'Luuk de Jong!'", "L. de Jong’s run", "(Luuk)")
+  expect flags_on(["10 {sentence}"]) == ["10' Luuk de Jong (Town 14) was on the bench."]
+}
+
+test "ordinary words, a team's name and a text mark aren't players" {
+  expect flags_on([`10 Park Rovers park the bus at {text: Victoria Park}, by the Parkway.`])
+    .is_empty()
+  expect printed([`10 At {text: Victoria Park}.`]) == ["10'  0-0  At Victoria Park."]
+}
+
+test "an unmarked name that fits two players is flagged if either was off the field" {
+  expect flags_on([
+    `10 Silva shoots.`,
+    `20 {red: Rui Silva}`,
+    `30 Marco Silva shoots. M. Silva again.`,
+    `40 Over to Marco. Silva shoots.`,
+  ]) == [`40' "Silva" fits 2 players, and Rui Silva (Park Rovers 9) had been sent off at 20'.`]
+}
+
+test "a line may speak of the players in its own events and corrections" {
+  expect flags_on([
+    `10 {goal: Ashby}`,
+    `60 Park is ready. {sub: Park for Ashby}, and Ashby waves.`,
+    `70 It wasn't Ashby but {change 10 to goal: Okafor}.`,
+    `80 Ashby was booked: {add 20 yellow: Ashby}.`,
+    `85 {red: Okafor}`,
+    `86 Okafor was offside, so {cancel 10} is off.`,
+  ]).is_empty()
+}

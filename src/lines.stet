@@ -1,10 +1,11 @@
 // A line of the account, as it stands once the corrections are applied.
 import ./events { Event }
 import ./match_time { MatchTime }
+import ./teams { Player }
 
 pub type Part =
   | prose(Text)     // The reporter's own words.
-  | verbatim(Text)  // Words that stand in for a mark.
+  | verbatim(Text)  // Words that stand in for a mark, which aren't searched for names.
   | score
   | event(Event)
 
@@ -12,6 +13,7 @@ pub data Line {
   time: MatchTime,
   parts: List<Part>,
   added_at: MatchTime? = none,  // A line that a correction added has just the missed event.
+  corrected_players: List<Player> = [],  // Those that this line's corrections are about.
 }
 
 pub fn Line.events(self) -> List<Event> {

@@ -48,13 +48,14 @@ fn split_at_marks(text: Str, teams: Teams, now: MatchTime) -> List<Piece> {
   }
 }
 
-// A mark has keywords, and after a colon, the players that it's about.
+// A mark has keywords, and after a colon, the players or the text that it's about.
 fn read_mark(mark: Str, teams: Teams, now: MatchTime) -> Piece? {
   (head, body) = mark.cut(':')
   lowered = head.lower_ascii()
   keywords = lowered.words().list()
   match (keywords[..], body?.trim()) {
     (["score"], none) => :part(:score)
+    (["text"], some(text)) => :part(:verbatim(text))
     (["cancel", goal], none) => :correction(:cancel(read_goal_reference(goal, now)))
     (["change", goal, "to", ..], some(who)) => {
       credit = try read_credit(keywords[3..], who, teams)

@@ -7,15 +7,25 @@ pub data Word {
   is_initial: Bool,  // It's one letter and a period.
 }
 
+// A word, and the bytes of the text that it takes up.
+pub data Token { word: Word, start: Size, end: Size }
+
+pub fn words(text: Str) -> List<Word> { tokens(text).map(token => token.word) }
+
 // Splits at spaces, hyphens and other punctuation.
-pub fn words(text: Str) -> List<Word> {
-  var found = List<Word>(), rest = text
+pub fn tokens(text: Str) -> List<Token> {
+  var found = List<Token>(), rest = text
   loop {
     (_, from_word) = unicode.split_prefix_where(rest, c => not is_word_char(c))
     if from_word.is_empty() { return found }
     (word, after) = unicode.split_prefix_where(from_word, c => is_word_char(c) or is_apostrophe(c))
     key = key_of(word)
-    found.push(Word { key, is_initial: key.char_count() == 1 and after.starts_with(".") })
+    found.push(Token {
+      word: Word { key, is_initial: key.char_count() == 1 and after.starts_with(".") },
+      start: text.size - from_word.size,
+      end: text.size - after.size,
+    })
+
     rest = after
   }
 }
@@ -29,7 +39,8 @@ fn is_word_char(c: Char) -> Bool {
 fn is_apostrophe(c: Char) -> Bool { c is '\'' | '’' }
 
 fn key_of(word: Str) -> Text {
-  text_search.fold(unicode.nfc(word)).replace("’", "'").trim_suffix("'s").replace("'", "")
+  folded = text_search.fold(unicode.nfc(word)).replace("’", "'")
+  folded.trim_chars("'").trim_suffix("'s").replace("'", "")
 }
 
 // A typed name fits if its words all appear in the full name, in the same order. An initial stands
@@ -47,6 +58,6 @@ fn appear_in_order(typed: [Word], full_name: [Word]) -> Bool {
   matched == typed.size
 }
 
-fn Word.stands_for(self, other: Word) -> Bool {
+pub fn Word.stands_for(self, other: Word) -> Bool {
   if @is_initial { other.key.starts_with(@key) } else { other.key == @key }
 }

@@ -17,6 +17,6 @@ test "case, accents and the kind of apostrophe don't matter" {
   expect is_name_of("Lukasz Odegaard", "Łukasz Ødegaard")
   expect is_name_of("Ilkay Isik", "İlkay Işık")
   expect is_name_of("Gross", "Peter Groß")
-  expect is_name_of(each("O’Neil", "ONeil", "O'Neil's"), "Sean O'Neil")
+  expect is_name_of(each("O’Neil", "ONeil", "O'Neil's", "'O'Neil's'"), "Sean O'Neil")
   expect is_name_of("민수", "김 민수")
 }

@@ -1,0 +1,58 @@
+// Finds the players' names that stand in a sentence without a mark.
+import unicode
+import ./names { Token }
+import ./teams { Name, Player, Teams }
+
+// A name as it was typed, and every player that it fits.
+pub data Mention { text: Text, players: List<Player> }
+
+// Takes the longest name at each place, so "Rui Silva" isn't also a mention of another Silva, and
+// "Park Rovers" isn't one of a player called Park.
+pub fn find(prose: Str, teams: Teams) -> List<Mention> {
+  tokens = names.tokens(prose)
+  var mentions = List<Mention>(), at = 0
+  while at < tokens.size {
+    rest = tokens[at..]
+    length = teams.players.map(player => name_length(prose, rest, player.name)).max() else 0
+    team_length = max(name_length(prose, rest, teams.home), name_length(prose, rest, teams.away))
+    if length > 0 and length >= team_length {
+      words = rest[..length].map(token => token.word)
+      mentions.push(Mention {
+        text: prose[rest[0].start..rest[length - 1].end],
+        players: teams.players.filter(player => names.fits(words, player.name.words)),
+      })
+    }
+
+    at += max(max(length, team_length), 1)
+  }
+
+  mentions
+}
+
+// The most tokens from the start of the list that fit this name, or 0. The last of them can't be
+// in lower case, which keeps "a long ball" from naming a player called Long.
+fn name_length(prose: Str, tokens: [Token], name: Name) -> Int {
+  if not name.words.any(word => tokens[0].word.stands_for(word)) { return 0 }
+  var longest = 0
+  for at, token in tokens.first_items(name.words.size) {
+    if at > 0 and not are_joined(prose, tokens[at - 1], token) { break }
+    words = tokens[..at + 1].map(each => each.word)
+    if not is_lower_case(prose[token.start..token.end]) and names.fits(words, name.words) {
+      longest = at + 1
+    }
+  }
+
+  longest
+}
+
+// A name doesn't run on past a comma or the end of a sentence.
+fn are_joined(prose: Str, first: Token, second: Token) -> Bool {
+  gap = prose[first.end..second.start]
+  if first.word.is_initial { gap is "." | ". " | ".-" } else { gap is " " | "-" }
+}
+
+// A word in a script that has no case, such as Korean, isn't in lower case.
+fn is_lower_case(word: Str) -> Bool {
+  chars = word.char_list()
+  chars.any(c => unicode.is_lower(c)) and not chars.any(c => unicode.is_upper(c))
+}
