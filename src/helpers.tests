@@ -27,3 +27,8 @@ pub fn mistakes_in(entries: [Str]) -> List<Text> {
 
   []
 }
+
+pub fn summary_of(entries: [Str]) -> Text {
+  output = report_on(entries)
+  "Summary:{output.cut_text("\nSummary:").1 else panic("every report has a summary")}"
+}

@@ -6,7 +6,8 @@ fn with_tool(scene: fn()) { scenarios.run(main, autostart: false, scene) }
 test "reads a file or standard input, and prints the entries in match order" with scenarios {
   input = "home: A\naway: B\n46 Restart.\n45+3 Late chance.\n# a comment\n\n45+3 Saved.\n"
   printed = CommandResult {
-    stdout: "A v B\n\n  45+3'  0-0  Late chance.\n  45+3'  0-0  Saved.\n    46'  0-0  Restart.\n",
+    stdout: "A v B\n\n  45+3'  0-0  Late chance.\n  45+3'  0-0  Saved.\n    46'  0-0  Restart.\n"
+      + "\nSummary: A 0-0 B (half-time 0-0)\n",
   }
 
   with_tool(() => {

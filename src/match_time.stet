@@ -43,6 +43,9 @@ pub MatchTime is Shown {
   }
 }
 
+// Pads the time to the width of 120+10', so that what follows it lines up.
+pub fn MatchTime.in_margin(self) -> Text { "{self}".pad_start(7) }
+
 // Orders by the stage of the match, then by the minute, and only then by added time.
 pub fn MatchTime.sort_key(self) -> (Int, Int, Int) {
   match self {

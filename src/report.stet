@@ -5,25 +5,34 @@ import ./corrections
 import ./flags
 import ./input
 import ./lines { Line, Part }
+import ./match_time { MatchTime }
 import ./scoring { Score }
-
-const time_width = 7  // This fits 120+10'.
+import ./summary
 
 pub fn write(bytes: [u8]) -> Text {
   file = input.read(bytes)
   account = Account(corrections.apply(file.entries))
   flags_by_line = flags.find(account.lines, file.teams)
+
   var rows: List<Text> = ["{file.teams.home.text} v {file.teams.away.text}", ""]
+  var flagged = List<MatchTime>()
   for at, line in account.lines {
-    score = account.scores[at]
-    margin = "{"{line.time}".pad_start(time_width)}  {score}  "
-    rows.push(margin + line_text(line, score))
-    indent = " ".repeat(margin.size)
-    for note in correction_notes(line) { rows.push("{indent}* {note}") }
-    for flag in flags_by_line[at] { rows.push("{indent}! {flag}") }
+    rows += line_rows(line, account.scores[at], flags_by_line[at])
+    if not flags_by_line[at].is_empty() { flagged.push(line.time) }
   }
 
+  if not account.lines.is_empty() { rows.push("") }
+  rows += summary.write(account, file.teams, flagged)
   rows.map(row => "{printf.replace_control_chars(row)}\n").join("")
+}
+
+fn line_rows(line: Line, score: Score, line_flags: [Text]) -> List<Text> {
+  margin = "{line.time.in_margin()}  {score}  "
+  indent = " ".repeat(margin.size)
+  var rows: List<Text> = [margin + line_text(line, score)]
+  for note in correction_notes(line) { rows.push("{indent}* {note}") }
+  for flag in line_flags { rows.push("{indent}! {flag}") }
+  rows
 }
 
 fn line_text(line: Line, score: Score) -> Text {

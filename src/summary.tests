@@ -1,0 +1,48 @@
+import ./helpers { summary_of }
+
+test "the summary lists the events as they stand after the corrections" {
+  expect summary_of([
+    `10 {goal: Okafor}`,
+    `20 {goal: Novak}`,
+    `22 {cancel 20}`,
+    `30 {yellow: Ashby}`,
+    `46 {goal: Muller}`,
+    `50 {change 46 to own goal: Ashby} {add 45+2 goal: Marco}`,
+    `60 {sub: Park for Okafor}`,
+    `70 {yellow: Ashby}`,
+    `90+1 {red: O'Neil}`,
+  ]) == """
+    Summary: Town 2-1 Park Rovers (half-time 2-0)
+
+    Goals
+        10'  Town         Ben Okafor
+      45+2'  Town         Marco Silva
+        46'  Park Rovers  Tom Ashby (own goal)
+
+    Canceled goals
+        20'  Park Rovers  Ed Novak
+
+    Cards
+        30'  Town         Tom Ashby (yellow)
+        70'  Town         Tom Ashby (second yellow, sent off)
+      90+1'  Park Rovers  Sean O'Neil (red)
+
+    Substitutions
+        60'  Town         Jin Park for Ben Okafor
+
+    Flagged lines: 90+1'
+
+    """
+}
+
+test "there's no half-time score until the first half is over" {
+  expect summary_of([]) == "Summary: Town 0-0 Park Rovers\n"
+  expect summary_of(["45+5 Still going."]) == "Summary: Town 0-0 Park Rovers\n"
+  expect summary_of(["{each("HT", "46", "FT")} Quiet."])
+    == "Summary: Town 0-0 Park Rovers (half-time 0-0)\n"
+}
+
+test "the half-time score is the one on the HT line" {
+  expect summary_of([`HT {goal: Okafor}`, `46 {goal: Novak}`])
+    .starts_with("Summary: Town 1-1 Park Rovers (half-time 1-0)\n")
+}
