@@ -1,6 +1,6 @@
 // Finds the players' names that stand in a sentence without a mark.
 import unicode
-import ./names { Token }
+import ./names { Token, Word }
 import ./teams { Name, Player, Teams }
 
 // A name as it was typed, and every player that it fits.
@@ -33,16 +33,16 @@ pub fn find(prose: Str, teams: Teams) -> List<Mention> {
 // in lower case, which keeps "a long ball" from naming a player called Long.
 fn name_length(prose: Str, tokens: [Token], name: Name) -> Int {
   if not name.words.any(word => tokens[0].word.stands_for(word)) { return 0 }
-  var longest = 0
+  var words = List<Word>()
   for at, token in tokens.first_items(name.words.size) {
     if at > 0 and not are_joined(prose, tokens[at - 1], token) { break }
-    words = tokens[..at + 1].map(each => each.word)
-    if not is_lower_case(prose[token.start..token.end]) and names.fits(words, name.words) {
-      longest = at + 1
-    }
+    words.push(token.word)
   }
 
-  longest
+  in_name = tokens[..names.count_in_order(words, name.words)]
+  last =
+    in_name.find_last_where(token => not is_lower_case(prose[token.start..token.end])) else return 0
+  if names.fits(words[..last + 1], name.words) { last + 1 } else { 0 }
 }
 
 // A name doesn't run on past a comma or the end of a sentence.

@@ -46,16 +46,17 @@ fn key_of(word: Str) -> Text {
 // A typed name fits if its words all appear in the full name, in the same order. An initial stands
 // for any word that starts with it, but initials alone name nobody.
 pub fn fits(typed: [Word], full_name: [Word]) -> Bool {
-  typed.any(word => not word.is_initial) and appear_in_order(typed, full_name)
+  typed.any(word => not word.is_initial) and count_in_order(typed, full_name) == typed.size
 }
 
-fn appear_in_order(typed: [Word], full_name: [Word]) -> Bool {
+// How many words from the start of `typed` appear in the full name, in the same order.
+pub fn count_in_order(typed: [Word], full_name: [Word]) -> Size {
   var matched = 0
   for word in full_name {
     if matched < typed.size and typed[matched].stands_for(word) { matched += 1 }
   }
 
-  matched == typed.size
+  matched
 }
 
 pub fn Word.stands_for(self, other: Word) -> Bool {
