@@ -1,6 +1,18 @@
 #!/bin/sh
 # Tests the output and exit codes of the built program, $PROGRAM. It runs in an empty folder.
 set -eu
+examples="$(dirname "$0")/../examples"
 
-printf 'home: A\naway: B\n46 Restart.\n45+1 Chance.\n' | "$PROGRAM" > out
-printf "A v B\n\n  45+1'  0-0  Chance.\n    46'  0-0  Restart.\n\nSummary: A 0-0 B (half-time 0-0)\n" | diff - out
+"$PROGRAM" "$examples/derby.txt" > out
+diff "$examples/derby.out" out
+
+"$PROGRAM" < "$examples/derby.txt" > out
+diff "$examples/derby.out" out
+
+# Both teams have a Silva.
+code=0
+sed 's/Silva (Rovers)/Silva/' "$examples/derby.txt" | "$PROGRAM" > out 2> err || code=$?
+test "$code" = 1
+test ! -s out
+echo 'commentary: line 13: "Silva" could be Marco Silva (Harbour Town 9) or Rui Silva (Millbrook Rovers 9)' |
+  diff - err
