@@ -18,3 +18,28 @@
 4. A correction changes the goal that it names and no other, and is never silently ignored.
 5. A sentence that involves a player who wasn't on the field at the time is flagged.
 6. The summary agrees with the commentary.
+
+## Other rules
+- Entries with the same time stay in the order of their typing, and their events happen in that
+  order. A line that `{add …}` makes takes its place by when the correction was typed.
+- Only minutes 45, 90, 105 and 120 have added time. A plain `47` is in the second half, and a plain
+  `93` is in extra time. A shootout has no marks.
+- `{score}` between two goals of one entry is a mistake, since a line has one score.
+- Corrections apply in the order of their typing. One can only name a goal that's typed before it,
+  and a time that isn't later than its own entry's.
+- It's a mistake to correct a canceled goal, or to change a goal to what it already is. A canceled
+  goal keeps its `#` number, and `{add …}` restores it as a new goal.
+- Only goals can be canceled or changed. A wrong card or substitution is mended in the file.
+- A name isn't narrowed down by who is on the field, by being one player's whole name, or by the
+  other name in a substitution. Shirt numbers are required, and are unique within a team.
+- A substitution between two teams, or of a player for themselves, is a mistake.
+- A second yellow card sends a player off. A red card for a booked player in the minute of their
+  dismissal isn't flagged. A card for a player on the bench is flagged, and counts.
+- A substitution is flagged if the player who comes on wasn't an unused substitute, or the one who
+  goes off wasn't on the field. It still takes effect, except that nobody who was sent off returns.
+- An unmarked word is taken for a name unless it's in lower case or part of a longer team name. It
+  isn't flagged if the player is in one of the line's own marks.
+- The summary gives the half-time score once there's an entry at HT or later.
+- Mistakes are listed a stage at a time: the encoding, the team sheets, the entries, and then the
+  corrections. Only the first is given for a line that can't be read.
+- Braces are only for marks. Runs of whitespace become one space, and control characters print as �.
