@@ -74,12 +74,13 @@ Proved, for any input on which the code returns:
   result counts all the lines.
 - The lines are put in match order, and the sorting loses none. First-half added time comes before
   half-time and all of the second half.
-- A marked name is resolved exactly when one player fits it, and then to that player.
+- The choice of a player for a marked name succeeds exactly when one player fits, and gives that one.
 - A correction without a `#` number picks a goal only if the minute's list of goals has just one.
 - An event never brings back a player who was sent off, and a red card or a second yellow takes a
   player off. A player's status counts as wrong for a goal exactly when it isn't "on the field".
 
-Only tested: reading the file, which players a name fits, finding and changing the goal that a
-correction names, keeping each player's status from line to line, finding unmarked names, the rest
-of the summary, and the printed text. Besides examples, generated matches are compared with a plain
-model, and test/large.sh runs 60,000 entries through the built program.
+Only tested: reading the file, which players a name fits, refusing the file when no player is chosen,
+finding and changing the goal that a correction names, keeping each player's status from line to
+line, finding unmarked names, the rest of the summary, and the printed text. Besides examples,
+generated matches are compared with a plain model, and test/large.sh runs 60,000 entries through the
+built program.
