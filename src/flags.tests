@@ -109,3 +109,27 @@ test "a line may speak of the players in its own events and corrections" {
     `86 Okafor was offside, so {cancel 10} is off.`,
   ]).is_empty()
 }
+
+test "a mark excuses only its own players, wherever it stands in the line" {
+  mark = each(
+    `{goal: Okafor}`,
+    `{yellow: Novak}`,
+    `{sub: O'Neil for Novak}`,
+    `{score}`,
+    `{text: Park}`,
+    `{cancel 5}`,
+    `{change 5 to goal: Okafor}`,
+    `{add 7 red: Novak}`,
+  )
+  sentence = each("Park runs, and {mark}.", "{mark}, and Park runs.", "Ashby, {mark}, Ashby, Park.")
+  expect flags_on([`5 {goal: Ashby}`, "10 {sentence}"])
+    == ["10' Jin Park (Town 12) was on the bench."]
+}
+
+test "a line has a flag for each player who was off the field, marked or not" {
+  expect flags_on([`10 Park finds De Jong, {goal: O'Neil}, {red: Novak}.`]) == [
+    "10' Sean O'Neil (Park Rovers 15) was on the bench.",
+    "10' Jin Park (Town 12) was on the bench.",
+    "10' Luuk de Jong (Town 14) was on the bench.",
+  ]
+}

@@ -46,3 +46,19 @@ test "the half-time score is the one on the HT line" {
   expect summary_of([`HT {goal: Okafor}`, `46 {goal: Novak}`])
     .starts_with("Summary: Town 1-1 Park Rovers (half-time 1-0)\n")
 }
+
+test "a substitution is listed under the team that made it" {
+  expect summary_of([`30 {sub: O'Neil for Novak} {sub: Park for Ashby}`]) == """
+    Summary: Town 0-0 Park Rovers
+
+    Substitutions
+        30'  Park Rovers  Sean O'Neil for Ed Novak
+        30'  Town         Jin Park for Tom Ashby
+
+    """
+}
+
+test "each flagged line is listed once, however many flags it has" {
+  expect summary_of(["10 Park finds De Jong.", "10 O'Neil runs.", "20 Ashby runs.", "5 Park runs."])
+    == "Summary: Town 0-0 Park Rovers\n\nFlagged lines: 5', 10', 10'\n"
+}
