@@ -11,7 +11,7 @@ pub const team_sheets = """
   bench: 15 Sean O'Neil
   """
 
-fn report_on(entries: [Str]) -> Text { report.write("{team_sheets}\n{entries.join("\n")}") }
+pub fn report_on(entries: [Str]) -> Text { report.write("{team_sheets}\n{entries.join("\n")}") }
 
 // The lines of commentary that are printed for these entries, without their indentation.
 pub fn printed(entries: [Str]) -> List<Text> {

@@ -1,0 +1,434 @@
+// Compares all that's printed for generated matches with a slow, plain model, which calls none of
+// the code.
+import random { Rng }
+import ./helpers { mistakes_in, report_on }
+
+// These are in match order.
+table When    | text: Str {
+  early       | "9'"
+  added       | "45+2'"
+  added_later | "45+10'"
+  half_time   | "HT"
+  second_half | "46'"
+  late        | "90+2'"
+  full_time   | "FT"
+}
+
+table Who | full_name: Str | typed: Str   | number: Int | is_home: Bool | starts: Bool {
+  ashby   | "Tom Ashby"    | "ashby"      | 4           | true          | true
+  marco   | "Marco Silva"  | "M. Silva"   | 9           | true          | true
+  park    | "Jin Park"     | "Park"       | 12          | true          | false
+  novak   | "Ed Novak"     | "5"          | 5           | false         | true
+  rui     | "Rui Silva"    | "9 (Rovers)" | 9           | false         | true
+  oneil   | "Sean O'Neil"  | "oneil"      | 15          | false         | false
+}
+
+fn team(is_home: Bool) -> Text {
+  if is_home { "Town" } else { "Park Rovers" }
+}
+
+fn Who.described(self) -> Text { "{@full_name} ({team(@is_home)} {@number})" }
+
+type Act = goal | own_goal | yellow | red | replaces(Who)
+data Deed { act: Act, who: Who }
+
+fn Deed.is_goal(self) -> Bool { @act is :goal | :own_goal }
+
+fn Deed.is_for_home(self) -> Bool { @who.is_home != (@act == :own_goal) }
+
+fn Deed.players(self) -> List<Who> {
+  if @act is :replaces(off) { [@who, off] } else { [@who] }
+}
+
+fn Deed.names(self) -> Text { @players().map(who => Text(who.full_name)).join(" for ") }
+
+table wording(act: Act) -> (Str, Str) {
+  :goal        => ("goal", "Goal")
+  :own_goal    => ("own goal", "Own goal")
+  :yellow      => ("yellow", "Yellow card")
+  :red         => ("red", "Red card")
+  :replaces(_) => ("sub", "Substitution")
+}
+
+fn Deed.mark(self) -> Text {
+  "{wording(@act).0}: {@players().map(who => Text(who.typed)).join(" for ")}"
+}
+
+fn Deed.credit(self) -> Text { "{@who.full_name}'s {wording(@act).0}" }
+
+data Target { when: When, number: Int? }
+
+fn Target.text(self) -> Text {
+  if @number is some(n) { "{@when.text}#{n}" } else { @when.text }
+}
+
+// A piece of a sentence.
+type Phrase =
+  | score
+  | mention(Who)
+  | mention_of_silva
+  | text_mark(Who)
+  | report(Deed)
+  | add(When, Deed)
+  | cancel(Target)
+  | change(Target, Deed)
+  | mark_on_silva(Text)  // This holds all of the mark that comes before the name.
+
+fn Phrase.typed(self) -> Text {
+  match self {
+    :score => "\{score}"
+    :mention(who) => who.full_name
+    :mention_of_silva => "Silva"
+    :text_mark(who) => "\{text: {who.full_name}}"
+    :report(deed) => "\{{deed.mark()}}"
+    :add(when, deed) => "\{add {when.text} {deed.mark()}}"
+    :cancel(target) => "\{cancel {target.text()}}"
+    :change(target, deed) => "\{change {target.text()} to {deed.mark()}}"
+    :mark_on_silva(start) => "\{{start} Silva}"
+  }
+}
+
+fn entry(when: When, phrases: [Phrase]) -> Text {
+  "{when.text} Now{phrases.map(phrase => ", {phrase.typed()}").join("")}"
+}
+
+// An event as it stands, and the index of the row that it's printed on.
+data Fact { row: Int, when: When, deed: Deed, canceled_at: When? = none, notes: List<Text> = [] }
+
+type Item = words(Text) | score | fact(Int)
+
+data Row {
+  when: When,
+  items: List<Item> = [],
+  added_at: When? = none,
+  mentions: List<List<Who>> = [],
+  corrected: List<Who> = [],
+}
+
+// Both lists are in the order of their typing.
+data Model { rows: List<Row> = [], facts: List<Fact> = [] }
+
+type Refused = unreadable(Text) | inapplicable(Text)
+
+// A phrase that's refused changes nothing.
+fn Model.type_in(edit self, row: Int, phrase: Phrase) {
+  now = @rows[row].when
+  match phrase {
+    :score => @rows[row].items.push(:score)
+    :mention(who) => @mention(row, who.full_name, [who])
+    :mention_of_silva => @mention(row, "Silva", [:marco, :rui])
+    :text_mark(who) => @rows[row].items.push(:words(who.full_name))
+    :report(deed) => @report(row, deed)
+    :add(when, deed) if when == now => @report(row, deed)
+    :add(when, deed) => {
+      check_is_past(when, now)
+      @rows.push(Row { when, added_at: now })
+      @report(@rows.size - 1, deed)
+      @note_correction(row, deed.names(), deed.players())
+    }
+    :cancel(target) => {
+      at = @standing_goal(target, now)
+      deed = @facts[at].deed
+      @facts[at].canceled_at = now
+      @facts[at].notes.push("{deed.credit()} was canceled at {now.text}.")
+      @note_correction(row, deed.credit(), [deed.who])
+    }
+    :change(target, deed) => {
+      at = @standing_goal(target, now)
+      former = @facts[at].deed
+      if deed == former { fail Refused.inapplicable("that's already {deed.credit()}") }
+      @facts[at].deed = deed
+      @facts[at].notes.push("Changed at {now.text} from {former.credit()} to {deed.credit()}.")
+      @note_correction(row, deed.names(), [former.who, deed.who])
+    }
+    :mark_on_silva(_) => {
+      fail Refused.unreadable(`"Silva" could be Marco Silva (Town 9) or Rui Silva (Park Rovers 9)`)
+    }
+  }
+}
+
+fn Model.mention(edit self, row: Int, words: Str, players: [Who]) {
+  @rows[row].items.push(:words(words))
+  @rows[row].mentions.push(players)
+}
+
+fn Model.note_correction(edit self, row: Int, words: Str, players: [Who]) {
+  @rows[row].items.push(:words(words))
+  @rows[row].corrected.extend(players)
+}
+
+fn Model.report(edit self, row: Int, deed: Deed) {
+  items = @rows[row].items
+  first_goal = items.find_where(item => item is :fact(at) and @facts[at].deed.is_goal())
+  if deed.is_goal() and first_goal is some(start) and items[start..].has(:score) {
+    fail Refused.unreadable(`{score} is between two goals, so give each goal an entry of its own`)
+  }
+
+  @rows[row].items.push(:fact(@facts.size))
+  @facts.push(Fact { row, when: @rows[row].when, deed })
+}
+
+fn check_is_past(when: When, now: When) {
+  if Int(when) > Int(now) {
+    fail Refused.unreadable("an entry at {now.text} can't correct {when.text}, which is later")
+  }
+}
+
+fn Model.standing_goal(self, target: Target, now: When) -> Int {
+  check_is_past(target.when, now)
+  time = target.when.text
+  var goals = List<Int>()
+  for at, fact in @facts {
+    if fact.when == target.when and fact.deed.is_goal() { goals.push(at) }
+  }
+
+  if goals.is_empty() {
+    fail Refused.inapplicable("no goal at {time} has been reported so far")
+  }
+
+  if goals.size > 1 and target.number is none {
+    fail Refused.inapplicable(
+      "{goals.size} goals were reported at {time}, so say which, as in {time}#2"
+    )
+  }
+
+  found = goals.get((target.number else 1) - 1)
+    else fail Refused.inapplicable("no goal at {target.text()} has been reported so far")
+  if @facts[found].canceled_at is some(when) {
+    fail Refused.inapplicable("the goal at {time} was already canceled at {when.text}")
+  }
+
+  found
+}
+
+fn Fact.stands(self) -> Bool { @deed.is_goal() and @canceled_at is none }
+
+fn score_after(facts: [Fact]) -> Text {
+  goals = facts.filter(fact => fact.stands())
+  home = goals.count(goal => goal.deed.is_for_home())
+  "{home}-{goals.size - home}"
+}
+
+fn count_of(act: Act, who: Who, past: [Fact]) -> Int {
+  past.count(fact => fact.deed == Deed { act, who })
+}
+
+fn sent_off_at(who: Who, past: [Fact]) -> When? {
+  for at, fact in past {
+    so_far = past[..at + 1]
+    if count_of(:red, who, so_far) == 1 or count_of(:yellow, who, so_far) == 2 { return fact.when }
+  }
+
+  none
+}
+
+const on_field = "was already on the field"
+const on_bench = "was on the bench"
+
+fn whereabouts(who: Who, past: [Fact]) -> Text {
+  if sent_off_at(who, past) is some(when) { return "had been sent off at {when.text}" }
+  came_on = past.find_last_where(fact => fact.deed.who == who and fact.deed.act is :replaces(_))
+  if came_on is none and not who.starts { return on_bench }
+  went_off = past[(came_on else 0)..].first_where(fact => fact.deed.act == :replaces(who))
+  if went_off is some(fact) { "had been substituted at {fact.when.text}" } else { on_field }
+}
+
+fn flag_unless(expected: Str, who: Who, past: [Fact]) -> List<Text> {
+  actual = whereabouts(who, past)
+  if actual == expected { [] } else { ["{who.described()} {actual}."] }
+}
+
+fn flags_for(fact: Fact, past: [Fact]) -> List<Text> {
+  who = fact.deed.who
+  match fact.deed.act {
+    :replaces(off) => flag_unless(on_bench, who, past) + flag_unless(on_field, off, past)
+
+    // A red card may be marked again in the minute when a booked player was sent off.
+    :red if sent_off_at(who, past) == fact.when and count_of(:yellow, who, past) > 0 => []
+    else => flag_unless(on_field, who, past)
+  }
+}
+
+// `own` has the row's facts, and `past` those of the rows above it.
+fn Row.flags(self, own: [Fact], past: [Fact]) -> List<Text> {
+  var flags = Set<Text>()
+  for at, fact in own { flags.extend(flags_for(fact, past + own[..at])) }
+  for players in @mentions {
+    doubt = if players.size == 2 { `"Silva" fits 2 players, and ` } else { "" }
+    for who in players {
+      if @corrected.has(who) or own.any(fact => fact.deed.players().has(who)) { continue }
+      flags.extend(flag_unless(on_field, who, past).map(flag => "{doubt}{flag}"))
+    }
+  }
+
+  flags.keys()
+}
+
+fn Model.sentence(self, row: Row, score: Str) -> Text {
+  if row.added_at is not none and row.items[0] is :fact(at) {
+    return "{wording(@facts[at].deed.act).1}: {@facts[at].deed.names()}."
+  }
+
+  "Now"
+    + row.items
+      .map(item => match item {
+        :words(words) => ", {words}"
+        :score => ", {score}"
+        :fact(at) => ", {@facts[at].deed.names()}"
+      })
+      .join("")
+}
+
+fn Model.printed(self) -> Text {
+  var output = "Town v Park Rovers\n\n", past = List<Fact>(), flagged = List<Text>()
+  for when in When.all {
+    for at, row in @rows {
+      if row.when != when { continue }
+      own = @facts.filter(fact => fact.row == at)
+      flags = row.flags(own, past)
+      past.extend(own)
+
+      margin = "{when.text.pad_start(7)}  {score_after(past)}  "
+      indent = " ".repeat(margin.size)
+      output.add("{margin}{@sentence(row, score_after(past))}\n")
+      if row.added_at is some(time) { output.add("{indent}* Added at {time.text}.\n") }
+      for note in own.flat_map(fact => fact.notes) { output.add("{indent}* {note}\n") }
+      for flag in flags { output.add("{indent}! {flag}\n") }
+      if not flags.is_empty() { flagged.push(when.text) }
+    }
+  }
+
+  output + (if @rows.is_empty() { "" } else { "\n" }) + summary(past, flagged, @has_had_half_time())
+}
+
+fn Model.has_had_half_time(self) -> Bool { @rows.any(row => Int(row.when) >= Int(When.half_time)) }
+
+fn summary(facts: [Fact], flagged: [Text], has_had_half_time: Bool) -> Text {
+  first_half = facts.filter(fact => Int(fact.when) <= Int(When.half_time))
+  var output = "Summary: Town {score_after(facts)} Park Rovers"
+  output.add(if has_had_half_time { " (half-time {score_after(first_half)})\n" } else { "\n" })
+  for title in ["Goals", "Canceled goals", "Cards", "Substitutions"] {
+    var rows = ""
+    for at, fact in facts {
+      (section, suffix) = listing(fact, facts[..at])
+      name = team(fact.deed.is_for_home()).pad_end(11)
+      if section == title {
+        rows.add("{fact.when.text.pad_start(7)}  {name}  {fact.deed.names()}{suffix}\n")
+      }
+    }
+
+    if not rows.is_empty() { output.add("\n{title}\n{rows}") }
+  }
+
+  if not flagged.is_empty() { output.add("\nFlagged lines: {flagged.join(", ")}\n") }
+  output
+}
+
+// The section of the summary that a fact is in, and what follows its names there.
+fn listing(fact: Fact, past: [Fact]) -> (Text, Text) {
+  goals = if fact.stands() { "Goals" } else { "Canceled goals" }
+  who = fact.deed.who
+  match fact.deed.act {
+    :goal => (goals, "")
+    :own_goal => (goals, " (own goal)")
+    :yellow if count_of(:yellow, who, past) > 0 => ("Cards", " (second yellow, sent off)")
+    :yellow => ("Cards", " (yellow)")
+    :red => ("Cards", " (red)")
+    :replaces(_) => ("Substitutions", "")
+  }
+}
+
+fn pick<T: Copy>(edit rng: Rng, choices: [T]) -> T { choices[rng.below(choices.size)] }
+
+fn any_goal(edit rng: Rng) -> Deed {
+  Deed { act: pick(edit rng, [Act.goal, :own_goal]), who: pick(edit rng, Who.all) }
+}
+
+fn any_deed(edit rng: Rng) -> Deed {
+  who = pick(edit rng, Who.all)
+  teammate = pick(edit rng, Who.all.filter(other => other.is_home == who.is_home and other != who))
+  acts = [Act.goal, :goal, :own_goal, :yellow, :red, :replaces(teammate), :replaces(teammate)]
+  Deed { act: pick(edit rng, acts), who }
+}
+
+// This is usually a time that has a goal, since most corrections would be refused otherwise.
+fn any_target(edit rng: Rng, model: Model) -> Target {
+  times = model.facts.filter(fact => fact.deed.is_goal()).map(fact => fact.when)
+  any_time = pick(edit rng, When.all)
+  when = pick(edit rng, times + [any_time])
+  number = rng.below(times.count(time => time == when) + 2)
+  Target { when, number: if number == 0 { none } else { number } }
+}
+
+fn any_phrase(edit rng: Rng, model: Model) -> Phrase {
+  starts: List<Text> = [
+    "goal:", "own goal:", "yellow:", "red:", "sub: Park for", "add 9 goal:", "change 9 to goal:",
+  ]
+  match rng.below(14) {
+    0 => :score
+    1 | 2 => :mention(pick(edit rng, Who.all))
+    3 => :mention_of_silva
+    4 => :text_mark(pick(edit rng, Who.all))
+    5 | 6 => :add(pick(edit rng, When.all), any_deed(edit rng))
+    7 => :cancel(any_target(edit rng, model))
+    8 | 9 => :change(any_target(edit rng, model), any_goal(edit rng))
+    10 => :mark_on_silva(pick(edit rng, starts))
+    else => :report(any_deed(edit rng))
+  }
+}
+
+// A file with mistakes, and what has to be said of them.
+data Faulty { entries: List<Text> = [], mistakes: List<Text> = [] }
+
+// One match is typed three times: with only the phrases that the model accepts, with those that
+// can't be applied too, and with those that can't be read too.
+fn check_match(edit rng: Rng, size: Int) {
+  var model = Model {}, valid = List<Text>(), inapplicable = Faulty {}, unreadable = Faulty {}
+  for _ in 0..size {
+    when = pick(edit rng, When.all)
+    row = model.rows.size
+    model.rows.push(Row { when })
+    var accepted = List<Phrase>(), readable = List<Phrase>()
+    for _ in 0..=rng.below(5) {
+      phrase = any_phrase(edit rng, model)
+      model.type_in(row, phrase) catch refused {
+        match refused {
+          :inapplicable(message) => {
+            inapplicable.expect_next(message)
+            readable.push(phrase)
+          }
+          :unreadable(message) => {
+            unreadable.expect_next(message)
+            unreadable.entries.push(entry(when, readable + [phrase]))
+          }
+        }
+
+        continue
+      }
+
+      accepted.push(phrase)
+      readable.push(phrase)
+    }
+
+    valid.push(entry(when, accepted))
+    inapplicable.entries.push(entry(when, readable))
+    unreadable.entries.push(entry(when, readable))
+  }
+
+  expect report_on(valid.map(text => text[..])) == model.printed()
+
+  // Corrections are only tried once every entry has been read.
+  if unreadable.mistakes.is_empty() { unreadable.mistakes = inapplicable.mistakes }
+  for file in [inapplicable, unreadable] {
+    expect mistakes_in(file.entries.map(text => text[..])) == file.mistakes
+  }
+}
+
+// Expects a mistake in the entry that's added next. The first entry is on line 7.
+fn Faulty.expect_next(edit self, message: Str) { @mistakes.push("{@entries.size + 7}: {message}") }
+
+// The short matches come first, so that a failure is shown on a short one if it can be.
+test "the account, the summary and the mistakes match the model" (seed: u64) {
+  var rng = random.new(seed)
+  for size in [0, 1, 2, 3, 5, 8, 13, 21, 40] { check_match(edit rng, size) }
+}
