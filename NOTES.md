@@ -32,6 +32,8 @@
 - Only goals can be canceled or changed. A wrong card or substitution is mended in the file.
 - A name isn't narrowed down by who is on the field, by being one player's whole name, or by the
   other name in a substitution. Shirt numbers are required, and are unique within a team.
+- A team in parentheses that fits both teams rules nobody out. That includes `(home)` when the
+  away team's name has that word, as Home Farm's does.
 - A substitution between two teams, or of a player for themselves, is a mistake.
 - A second yellow card sends a player off. A red card for a booked player in the minute of their
   dismissal isn't flagged. A card for a player on the bench is flagged, and counts.

@@ -78,11 +78,14 @@ fn read_label(text: Str) -> Label {
   if text.parse_digits(10) is some(number) { :number(number) } else { :name(names.words(text)) }
 }
 
-// A word such as "United" may fit both teams, and then rules nobody out.
+// A word such as "United" may fit both teams, and then rules nobody out. So does "home", if the
+// visitors are Home Farm.
 fn Teams.sides_called(self, team: Str) -> List<Side> {
-  if Side.from_name(team.lower_ascii()) is some(side) { return [side] }
   words = names.words(team)
-  sides = Side.all.filter(side => names.fits(words, @name_of(side).words))
+  sides = Side.all.filter(side => {
+    team.equals_no_case_ascii(side.name) or names.fits(words, @name_of(side).words)
+  })
+
   if sides.is_empty() {
     fail Problem { message: "neither team is called \"{team}\"" }
   }

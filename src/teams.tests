@@ -45,3 +45,13 @@ test "an unknown player or team is refused" {
   expect meaning(typed) == "\"{typed}\" isn't on the team sheets"
   expect meaning("Rui (City)") == "neither team is called \"City\""
 }
+
+test "a word that's one side's and in the other team's name rules nobody out" {
+  teams = Teams { ..derby(), away: Name("Home Farm") }
+  expect teams.resolve("Silva (Home)") fails Problem {
+    message: `"Silva (Home)" could be Marco Silva (North United 9) or Rui Silva (Home Farm 9)`,
+  }
+
+  expect teams.resolve(each("Silva (North)", "Marco (home)")) == player(:home, 9, "Marco Silva")
+  expect teams.resolve(each("Silva (away)", "Silva (Home Farm)")) == player(:away, 9, "Rui Silva")
+}
