@@ -40,7 +40,8 @@
 - A substitution is flagged if the player who comes on wasn't an unused substitute, or the one who
   goes off wasn't on the field. It still takes effect, except that nobody who was sent off returns.
 - An unmarked word is taken for a name unless it's in lower case or part of a longer team name. It
-  isn't flagged if the player is in one of the line's own marks.
+  isn't flagged if the player is in one of the line's own marks. A name is found before `'s`, `'ll`
+  and `'d` too. A lone letter and a period is a name only if it's a whole word of one, as in Jae O.
 - The summary gives the half-time score once there's an entry at HT or later.
 - Mistakes are listed a stage at a time: the encoding, the team sheets, the entries, and then the
   corrections. Only the first is given for a line that can't be read.

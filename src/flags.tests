@@ -133,3 +133,25 @@ test "a line has a flag for each player who was off the field, marked or not" {
     "10' Luuk de Jong (Town 14) was on the bench.",
   ]
 }
+
+test "a name is found before 'll or 'd" {
+  sentence = each("Park'll take it.", "Jin Park’d scored.", "PARK'LL TAKE IT")
+  expect flags_on(["10 {sentence}"]) == ["10' Jin Park (Town 12) was on the bench."]
+  expect flags_on([`5 {red: Marco}`, "10 Rui Silva'll take it."]).is_empty()
+  expect flags_on(["bench: 16 Ali Sa'd", "10 Sa'd runs."])
+    == ["10' Ali Sa'd (Park Rovers 16) was on the bench."]
+}
+
+test "a name of one letter is found at the end of a sentence, but an initial isn't" {
+  expect flags_on([
+    "bench: 16 Jae O, 17 김 민수, 18 B. Lund",
+    "10 Over to O.",
+    "20 Over to 김. Ashby waits.",
+    "30 Time for plan B. Or plan P.",
+    "40 Over to Ben O.",
+  ])
+    == [
+      "10' Jae O (Park Rovers 16) was on the bench.",
+      "20' 김 민수 (Park Rovers 17) was on the bench.",
+    ]
+}
