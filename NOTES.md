@@ -36,7 +36,8 @@
   away team's name has that word, as Home Farm's does.
 - A substitution between two teams, or of a player for themselves, is a mistake.
 - A second yellow card sends a player off. A red card for a booked player in the minute of their
-  dismissal isn't flagged. A card for a player on the bench is flagged, and counts.
+  dismissal isn't flagged. A card for a player on the bench is flagged, and counts. A yellow card
+  for a player who was already sent off is flagged, and the summary lists it as a plain yellow.
 - A substitution is flagged if the player who comes on wasn't an unused substitute, or the one who
   goes off wasn't on the field. It still takes effect, except that nobody who was sent off returns.
 - An unmarked word is taken for a name unless it's in lower case or part of a longer team name. It

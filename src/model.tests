@@ -331,7 +331,9 @@ fn listing(fact: Fact, past: [Fact]) -> (Text, Text) {
   match fact.deed.act {
     :goal => (goals, "")
     :own_goal => (goals, " (own goal)")
-    :yellow if count_of(:yellow, who, past) > 0 => ("Cards", " (second yellow, sent off)")
+    :yellow if count_of(:yellow, who, past) == 1 and sent_off_at(who, past) is none => {
+      ("Cards", " (second yellow, sent off)")
+    }
     :yellow => ("Cards", " (yellow)")
     :red => ("Cards", " (red)")
     :replaces(_) => ("Substitutions", "")

@@ -14,6 +14,7 @@ data Sections {
   cards: List<Row> = [],
   substitutions: List<Row> = [],
   booked: Set<Player> = Set(),
+  sent_off: Set<Player> = Set(),
 }
 
 // `flagged` has the time of each line that has a flag.
@@ -65,7 +66,8 @@ fn Sections.add_goal(edit self, time: MatchTime, goal: Goal) {
 }
 
 fn Sections.add_card(edit self, time: MatchTime, card: Card, player: Player) {
-  is_second_yellow = card == :yellow and not @booked.add(player)
+  is_second_yellow = card == :yellow and not @booked.add(player) and not @sent_off.has(player)
+  if card == :red or is_second_yellow { @sent_off.add(player) }
   kind = if is_second_yellow { "second yellow, sent off" } else { card.name }
   @cards.push(Row { time, side: player.side, text: "{player.name.text} ({kind})" })
 }

@@ -62,3 +62,9 @@ test "each flagged line is listed once, however many flags it has" {
   expect summary_of(["10 Park finds De Jong.", "10 O'Neil runs.", "20 Ashby runs.", "5 Park runs."])
     == "Summary: Town 0-0 Park Rovers\n\nFlagged lines: 5', 10', 10'\n"
 }
+
+test "a yellow card doesn't send off a player who has already been sent off" {
+  card = each("yellow", "red")
+  expect summary_of([`10 {yellow: Ashby}`, "20 \{{card}: Ashby}", `30 {yellow: Ashby}`])
+    .ends_with("30'  Town         Tom Ashby (yellow)\n\nFlagged lines: 30'\n")
+}
