@@ -13,6 +13,7 @@ pub type Account { pub readonly lines: List<Line>, pub readonly scores: List<Sco
 // Lines with the same time stay in the order in which they were typed.
 pub fn Account.new(as_typed: [Line]) -> Account {
   claim is_permutation(result.lines, as_typed)
+  claim keeps_ties(result.lines, as_typed, (a, b) => a.time.is_before(b.time))
 
   lines = as_typed.sorted_by(line => line.time.sort_key())
   scores = scoring.running_scores(lines)
@@ -25,11 +26,28 @@ pub fn Account.latest_score(self) -> Score {
   @score_before(@lines.size)
 }
 
+spec fn is_in_first_half(time: MatchTime) -> Bool { time is :play(minute, _) and minute <= 45 }
+
+spec fn counts_at_half_time(line: Line) -> Bool {
+  is_in_first_half(line.time) or line.time == :half_time
+}
+
 // Returns none while the first half is still being played.
 pub fn Account.half_time_score(self) -> Score? {
+  claim (result is none) == every line in @lines { is_in_first_half(line.time) }
+  claim if result is some(score) {
+    scoring.is_score_of(score, @lines.filter(line => counts_at_half_time(line)))
+  }
+
   if @lines.all(line => line.time.is_before(:half_time)) { return none }
-  second_half = @lines.find_where(line => MatchTime.half_time.is_before(line.time))
-  @score_before(second_half else @lines.size)
+  second_half = @lines.find_where(line => MatchTime.half_time.is_before(line.time)) else @lines.size
+  prove @lines.filter(line => counts_at_half_time(line)) == @lines[..second_half] by {
+    filter_all(@lines[..second_half], line => counts_at_half_time(line))
+    filter_none(@lines[second_half..], line => counts_at_half_time(line))
+    filter_join(@lines[..second_half], @lines[second_half..], line => counts_at_half_time(line))
+  }
+
+  @score_before(second_half)
 }
 
 fn Account.score_before(self, line: Size) -> Score {

@@ -74,3 +74,12 @@ pub proof fn play_follows_the_clock(first: MatchTime, second: MatchTime) {
 
   claim first == :full_time or first.is_before(:full_time)
 }
+
+// So the order of typing only decides between lines that have the very same time.
+pub proof fn different_times_never_tie(first: MatchTime, second: MatchTime) {
+  claim first == second or first.is_before(second) != second.is_before(first)
+}
+
+pub proof fn half_time_is_between_the_halves(minute: Minute, added: AddedMinutes) {
+  claim MatchTime.play(minute, added).is_before(:half_time) == (minute <= 45)
+}
