@@ -1,10 +1,15 @@
 // Applies the corrections, in the order in which they were typed.
+part proofs/corrections
+
 import ./events { Change, Credit, Goal }
 import ./input { Entry }
 import ./lines { Line, Part }
 import ./marks { Correction, GoalReference }
 import ./match_time { MatchTime }
 import ./mistakes { Mistake, Problem, refuse_any }
+import ./replay {
+  after_entries, after_piece, after_pieces, goal_in, goals_at, goals_in, goals_on, named,
+}
 import ./teams { Player }
 
 data Place { line: Size, part: Size }
@@ -16,17 +21,51 @@ data Draft {
 
 // Returns the lines in the order in which they were typed.
 pub fn apply(entries: [Entry]) -> List<Line> {
+  // Every correction is made to the goal that it names, and the file is refused only if one can't
+  // be.
+  claim if succeeds {
+    every time: MatchTime { after_entries(entries, time) == goals_at(result, time) }
+  }
+
+  claim if fails {
+    any time: MatchTime { after_entries(entries, time) is none }
+  }
+
   var draft = Draft {}, found = List<Mistake>()
-  for entry in entries {
+  spec var refused: MatchTime = :full_time
+  for done, entry in entries {
+    invariant draft.is_indexed()
+    invariant if found.is_empty() {
+      every time: MatchTime {
+        after_entries(entries[..done], time) == goals_at(draft.lines, time)
+      }
+    } else {
+      after_entries(entries[..done], refused) is none
+    }
+
     line = draft.start_line(Line { time: entry.time, parts: [] })
-    for piece in entry.pieces {
+    for at, piece in entry.pieces {
+      invariant draft.is_indexed() and is_latest(draft.lines, line)
+      invariant draft.lines[line].time == entry.time
+      invariant if found.is_empty() {
+        every time: MatchTime {
+          partway(entries, done, at, time) == goals_at(draft.lines, time)
+        }
+      } else {
+        partway(entries, done, at, refused) is none
+      }
+
+      proof next_piece(entries, done, at)
       match piece {
         :part(part) => draft.add_part(line, part)
         :correction(correction) => draft.correct(line, correction) catch problem {
+          spec refused = if found.is_empty() { correction.time() } else { refused }
           found.push(problem.at(entry.line_number))
         }
       }
     }
+
+    proof next_entry(entries, done)
   }
 
   refuse_any(found)
@@ -34,34 +73,63 @@ pub fn apply(entries: [Entry]) -> List<Line> {
 }
 
 fn Draft.start_line(edit self, take line: Line) -> Size {
+  proved require @is_indexed() and line.parts.is_empty()
+  claim @is_indexed() and result == (old @lines).size and @lines == old @lines + [old line]
+  claim every time: MatchTime { goals_at(@lines, time) == goals_at(old @lines, time) }
+
+  prove every time: MatchTime {
+    goals_at(@lines + [line], time) == goals_at(@lines, time)
+      and lists_goals(@places_at(time), @lines + [line], time)
+  } by {
+    starting_a_line(@lines, line, @places_at(time), time)
+  }
+
   index = @lines.size
   @lines.push(line)
   index
 }
 
 fn Draft.add_part(edit self, index: Size, take part: Part) {
+  proved require @is_indexed() and is_latest(@lines, index)
+  claim @is_indexed() and differ_at(old @lines, @lines, index)
+  claim every time: MatchTime {
+    goals_at(@lines, time)
+      == goals_at(old @lines, time)
+        + if time == @lines[index].time { goal_in(old part) } else { [] }
+  }
+
   edit line = @lines[index]
   if part is :event(:goal(_)) {
     @goals_by_time.get_or_insert(line.time, []).push(Place { line: index, part: line.parts.size })
   }
 
   line.parts.push(part)
+  proof part_was_added(old self, self, index, old part)
 }
 
 // `line` is the one that the correction is written in.
 fn Draft.correct(edit self, line: Size, correction: Correction) {
+  proved require @is_indexed() and is_latest(@lines, line)
+  proved require marks.looks_back(:correction(correction), @lines[line].time)
+  claim @is_indexed() and is_latest(@lines, line) and @lines[line].time == (old @lines)[line].time
+  claim if succeeds {
+    every time: MatchTime {
+      (old self).corrected(line, correction, time) == goals_at(@lines, time)
+    }
+  }
+
+  claim if fails {
+    (old self).corrected(line, correction, correction.time()) is none
+  }
+
   now = @lines[line].time
   match correction {
     :cancel(reference) => {
-      edit goal = @standing_goal(reference)
-      goal.canceled_at = now
-      credit = goal.credit
+      credit = @cancel(reference, now)
       @add_words(line, "{credit}", [credit.scorer])
     }
     :change(reference, credit) => {
-      edit goal = @standing_goal(reference)
-      former_scorer = goal.credit.scorer
-      change_credit(edit goal, credit, now)
+      former_scorer = @change(reference, credit, now)
       @add_words(line, credit.scorer.name.text, [former_scorer, credit.scorer])
     }
     :add(time, event) => {
@@ -74,27 +142,69 @@ fn Draft.correct(edit self, line: Size, correction: Correction) {
 
 // Adds the words that are printed in place of a correction about these players.
 fn Draft.add_words(edit self, line: Size, words: Str, players: [Player]) {
+  proved require @is_indexed() and is_latest(@lines, line)
+  claim @is_indexed() and have_same_times(old @lines, @lines)
+  claim every time: MatchTime { goals_at(@lines, time) == goals_at(old @lines, time) }
+
   @add_part(line, :verbatim(words))
+  spec before = self
   @lines[line].corrected_players.extend(players)
+  proof parts_were_kept(before, self, line)
 }
 
-fn change_credit(edit goal: Goal, credit: Credit, now: MatchTime) {
+// Returns whose goal it was.
+fn Draft.cancel(edit self, reference: GoalReference, now: MatchTime) -> Credit {
+  proved require @is_indexed()
+  claim is_outcome(old self, self, :cancel(reference), now, succeeds)
+
+  place = @standing_goal(reference)
+  edit goal = @goal_at(place)
+  goal.canceled_at = now
+  credit = goal.credit
+  proof goal_was_edited(old self, self, place, reference)
+  credit
+}
+
+// Returns the former scorer.
+fn Draft.change(edit self, reference: GoalReference, credit: Credit, now: MatchTime) -> Player {
+  proved require @is_indexed()
+  claim is_outcome(old self, self, :change(reference, credit), now, succeeds)
+
+  place = @standing_goal(reference)
+  edit goal = @goal_at(place)
   if goal.credit == credit { fail Problem { message: "that's already {credit}" } }
+  former_scorer = goal.credit.scorer
   goal.changes.push(Change { time: now, from: goal.credit, to: credit })
   goal.credit = credit
+  proof goal_was_edited(old self, self, place, reference)
+  former_scorer
 }
 
-fn Draft.standing_goal(edit self, reference: GoalReference) -> edit Goal fails Problem {
+fn Draft.standing_goal(self, reference: GoalReference) -> Place {
+  proved require @is_indexed()
+  claim match named(goals_at(@lines, reference.time), reference) {
+    some(index) => succeeds
+      and holds_goal(@lines, result, reference.time, index)
+      and [goals_at(@lines, reference.time)[index]]
+        == goal_in(@lines[result.line].parts[result.part])
+    none => fails
+  }
+
+  proof reading_the_goals(@lines, @places_at(reference.time), reference.time)
   places = @goals_by_time.get(reference.time)
     else fail Problem { message: "no goal at {reference.time} has been reported so far" }
 
   place = choose(places, reference)
-  :event(:goal(goal)) =
-    edit @lines[place.line].parts[place.part] else panic("a goal keeps its place")
-  if goal.canceled_at is some(time) {
+  if @goal_at(place).canceled_at is some(time) {
     fail Problem { message: "the goal at {reference.time} was already canceled at {time}" }
   }
 
+  place
+}
+
+fn Draft.goal_at(self, place: Place) -> edit Goal {
+  :event(:goal(goal)) =
+    edit @lines[place.line].parts[place.part] else panic("a goal keeps its place")
   goal
 }
 

@@ -6,7 +6,12 @@ import ./mistakes { Mistake, Problem, Refusal, refuse_any }
 import ./sheets { Sheets }
 import ./teams { Teams }
 
-pub data Entry { line_number: Int, time: MatchTime, pieces: List<Piece> }
+pub type Entry {
+  pub line_number: Int,
+  pub readonly time: MatchTime,
+  pub readonly pieces: List<Piece>,
+}
+  claim every piece in @pieces { marks.looks_back(piece, @time) }
 
 // The entries are in the order in which they were typed.
 pub data MatchFile { teams: Teams, entries: List<Entry> }

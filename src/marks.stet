@@ -13,8 +13,26 @@ pub type Correction = cancel(GoalReference) | change(GoalReference, Credit) | ad
 pub data GoalReference { time: MatchTime, number: GoalNumber? }
 pub type GoalNumber = Int where it >= 1
 
+// The time that's being corrected.
+pub spec fn Correction.time(self) -> MatchTime {
+  match self {
+    :cancel(reference) | :change(reference, _) => reference.time
+    :add(time, _) => time
+  }
+}
+
+// No correction names a later time than its entry's, and a line is only added at an earlier one.
+pub spec fn looks_back(piece: Piece, now: MatchTime) -> Bool {
+  :correction(correction) = piece else return true
+  not now.is_before(correction.time()) and not (correction is :add(time, _) and time == now)
+}
+
 // `now` is the time of the entry that the text is in.
 pub fn read(text: Str, teams: Teams, now: MatchTime) -> List<Piece> {
+  claim if succeeds {
+    every piece in result { looks_back(piece, now) }
+  }
+
   pieces = split_at_marks(text, teams, now)
   if has_score_between_goals(pieces) {
     fail Problem { message: "\{score} is between two goals, so give each goal an entry of its own" }
@@ -31,6 +49,10 @@ fn has_score_between_goals(pieces: [Piece]) -> Bool {
 }
 
 fn split_at_marks(text: Str, teams: Teams, now: MatchTime) -> List<Piece> {
+  claim if succeeds {
+    every piece in result { looks_back(piece, now) }
+  }
+
   var pieces = List<Piece>(), rest = text
   loop {
     (prose, opened) = rest.cut('{')
@@ -50,6 +72,8 @@ fn split_at_marks(text: Str, teams: Teams, now: MatchTime) -> List<Piece> {
 
 // A mark has keywords, and after a colon, the players or the text that it's about.
 fn read_mark(mark: Str, teams: Teams, now: MatchTime) -> Piece? {
+  claim if succeeds and result is some(piece) { looks_back(piece, now) }
+
   (head, body) = mark.cut(':')
   lowered = head.lower_ascii()
   keywords = lowered.words().list()
