@@ -7,6 +7,7 @@ import ./lines { Line, Part }
 import ./marks { Correction, GoalReference }
 import ./match_time { MatchTime }
 import ./mistakes { Mistake, Problem, refuse_any }
+import ./outlines { Outline, Shape }
 import ./replay {
   after_entries, after_piece, after_pieces, goal_in, goals_at, goals_in, goals_on, named,
 }
@@ -21,6 +22,9 @@ data Draft {
 
 // Returns the lines in the order in which they were typed.
 pub fn apply(entries: [Entry]) -> List<Line> {
+  // No entry is lost or repeated, and nor are its words, cards, substitutions or missed events.
+  claim if succeeds { outlines.of_lines(result) == outlines.for_entries(entries) }
+
   // Every correction is made to the goal that it names, and the file is refused only if one can't
   // be.
   claim if succeeds {
@@ -35,6 +39,7 @@ pub fn apply(entries: [Entry]) -> List<Line> {
   spec var refused: MatchTime = :full_time
   for done, entry in entries {
     invariant draft.is_indexed()
+    invariant if found.is_empty() { draft.outline() == outlines.for_entries(entries[..done]) }
     invariant if found.is_empty() {
       every time: MatchTime {
         after_entries(entries[..done], time) == goals_at(draft.lines, time)
@@ -43,10 +48,15 @@ pub fn apply(entries: [Entry]) -> List<Line> {
       after_entries(entries[..done], refused) is none
     }
 
+    spec earlier = draft.outline()
     line = draft.start_line(Line { time: entry.time, parts: [] })
     for at, piece in entry.pieces {
       invariant draft.is_indexed() and is_latest(draft.lines, line)
       invariant draft.lines[line].time == entry.time
+      invariant if found.is_empty() {
+        draft.outline() == earlier + outlines.for_entry(entry.pieces[..at], entry.time)
+      }
+
       invariant if found.is_empty() {
         every time: MatchTime {
           partway(entries, done, at, time) == goals_at(draft.lines, time)
@@ -56,6 +66,7 @@ pub fn apply(entries: [Entry]) -> List<Line> {
       }
 
       proof next_piece(entries, done, at)
+      proof next_shape(earlier, entry.pieces, at, entry.time)
       match piece {
         :part(part) => draft.add_part(line, part)
         :correction(correction) => draft.correct(line, correction) catch problem {
@@ -92,6 +103,7 @@ fn Draft.start_line(edit self, take line: Line) -> Size {
 fn Draft.add_part(edit self, index: Size, take part: Part) {
   proved require @is_indexed() and is_latest(@lines, index)
   claim @is_indexed() and differ_at(old @lines, @lines, index)
+  claim @outline() == with_shape((old self).outline(), index, outlines.shape_of(old part))
   claim every time: MatchTime {
     goals_at(@lines, time)
       == goals_at(old @lines, time)
@@ -112,6 +124,12 @@ fn Draft.correct(edit self, line: Size, correction: Correction) {
   proved require @is_indexed() and is_latest(@lines, line)
   proved require marks.looks_back(:correction(correction), @lines[line].time)
   claim @is_indexed() and is_latest(@lines, line) and @lines[line].time == (old @lines)[line].time
+  claim if succeeds {
+    @outline()
+      == with_shape((old self).outline(), line, :verbatim)
+        + outlines.added_by(:correction(correction), @lines[line].time)
+  }
+
   claim if succeeds {
     every time: MatchTime {
       (old self).corrected(line, correction, time) == goals_at(@lines, time)
@@ -144,6 +162,7 @@ fn Draft.correct(edit self, line: Size, correction: Correction) {
 fn Draft.add_words(edit self, line: Size, words: Str, players: [Player]) {
   proved require @is_indexed() and is_latest(@lines, line)
   claim @is_indexed() and have_same_times(old @lines, @lines)
+  claim @outline() == with_shape((old self).outline(), line, :verbatim)
   claim every time: MatchTime { goals_at(@lines, time) == goals_at(old @lines, time) }
 
   @add_part(line, :verbatim(words))
@@ -156,6 +175,7 @@ fn Draft.add_words(edit self, line: Size, words: Str, players: [Player]) {
 fn Draft.cancel(edit self, reference: GoalReference, now: MatchTime) -> Credit {
   proved require @is_indexed()
   claim is_outcome(old self, self, :cancel(reference), now, succeeds)
+  claim @outline() == (old self).outline()
 
   place = @standing_goal(reference)
   edit goal = @goal_at(place)
@@ -169,6 +189,7 @@ fn Draft.cancel(edit self, reference: GoalReference, now: MatchTime) -> Credit {
 fn Draft.change(edit self, reference: GoalReference, credit: Credit, now: MatchTime) -> Player {
   proved require @is_indexed()
   claim is_outcome(old self, self, :change(reference, credit), now, succeeds)
+  claim @outline() == (old self).outline()
 
   place = @standing_goal(reference)
   edit goal = @goal_at(place)

@@ -367,3 +367,21 @@ proof fn next_entry(entries: [Entry], done: Int) {
       == partway(entries, done, entries[done].pieces.size, time)
   }
 }
+
+spec fn Draft.outline(self) -> [Outline] { outlines.of_lines(@lines) }
+
+// Adds a shape to the end of one line.
+spec fn with_shape(lines: [Outline], at: Int, shape: Shape) -> [Outline] {
+  line = lines.get(at) else return lines
+  lines.with_item_at(at, Outline { ..line, shapes: line.shapes + [shape] })
+}
+
+proof fn next_shape(earlier: [Outline], pieces: [marks.Piece], at: Int, now: MatchTime) {
+  require 0 <= at < pieces.size
+  claim earlier + outlines.for_entry(pieces[..at + 1], now)
+    == with_shape(
+      earlier + outlines.for_entry(pieces[..at], now),
+      earlier.size,
+      outlines.shape_for(pieces[at]),
+    ) + outlines.added_by(pieces[at], now)
+}
