@@ -45,14 +45,45 @@ fn key_of(word: Str) -> Text {
 
 // A typed name fits if its words all appear in the full name, in the same order. An initial stands
 // for any word that starts with it, but initials alone name nobody.
+pub spec fn could_mean(typed: [Word], full_name: [Word]) -> Bool {
+  (any word in typed { not word.is_initial }) and appear_in_order(typed, full_name)
+}
+
+// This tries every way of pairing the words off, where the code takes the first that it finds.
+pub spec fn appear_in_order(typed: [Word], full_name: [Word]) -> Bool {
+  word = typed.last() else return true
+  last = full_name.last() else return false
+  rest = full_name[..full_name.size - 1]
+  is_pair = word.key == last.key or (word.is_initial and last.key.starts_with(word.key))
+  appear_in_order(typed, rest) or (is_pair and appear_in_order(typed[..typed.size - 1], rest))
+}
+
+// So a word that's in two players' names fits both, wherever it stands in them.
+pub proof fn any_one_word_fits(key: Text, full_name: [Word]) {
+  claim could_mean([Word { key, is_initial: false }], full_name)
+    == any word in full_name { word.key == key }
+}
+
 pub fn fits(typed: [Word], full_name: [Word]) -> Bool {
+  claim result == could_mean(typed, full_name)
+
   typed.any(word => not word.is_initial) and count_in_order(typed, full_name) == typed.size
 }
 
 // How many words from the start of `typed` appear in the full name, in the same order.
 pub fn count_in_order(typed: [Word], full_name: [Word]) -> Size {
+  claim result <= typed.size
+  claim every count in 0..=typed.size {
+    appear_in_order(typed[..count], full_name) == (count <= result)
+  }
+
   var matched = 0
-  for word in full_name {
+  for at, word in full_name {
+    invariant 0 <= matched <= typed.size
+    invariant every count in 0..=typed.size {
+      appear_in_order(typed[..count], full_name[..at]) == (count <= matched)
+    }
+
     if matched < typed.size and typed[matched].stands_for(word) { matched += 1 }
   }
 

@@ -31,7 +31,15 @@ pub fn Teams.describe(self, player: Player) -> Text {
 data Reference { label: Label, sides: List<Side> }
 type Label = number(Int) | name(List<Word>)
 
+spec fn Reference.could_mean(self, player: Player) -> Bool {
+  @sides.has(player.side)
+    and (@label == :number(player.number)
+      or (@label is :name(words) and names.could_mean(words, player.name.words)))
+}
+
 fn Reference.fits(self, player: Player) -> Bool {
+  claim result == @could_mean(player)
+
   @sides.has(player.side) and match @label {
     :number(number) => number == player.number
     :name(words) => names.fits(words, player.name.words)
@@ -40,6 +48,23 @@ fn Reference.fits(self, player: Player) -> Bool {
 
 // `typed` is a name or a shirt number, and may end with a team, as in "Silva (Rovers)".
 pub fn Teams.resolve(self, typed: Str) -> Player {
+  claim if @read_reference(typed) returns reference {
+    succeeds == (@players.count(player => reference.could_mean(player)) == 1)
+      and if succeeds { @players.has(result) and reference.could_mean(result) }
+  } else {
+    fails
+  }
+
+  // With no team after it, a name or a number that's accepted fits nobody else on either team.
+  claim if succeeds and not typed.ends_with(")") {
+    every other in @players {
+      other == result or match typed.parse_digits(10) {
+        some(number) => other.number != number
+        none => not names.could_mean(names.words(typed), other.name.words)
+      }
+    }
+  }
+
   reference = @read_reference(typed)
   the_only_fit(reference, @players) else {
     fitting = @players.filter(player => reference.fits(player)).map(player => @describe(player))
@@ -81,6 +106,17 @@ fn read_label(text: Str) -> Label {
 // A word such as "United" may fit both teams, and then rules nobody out. So does "home", if the
 // visitors are Home Farm.
 fn Teams.sides_called(self, team: Str) -> List<Side> {
+  claim if succeeds {
+    every side: Side {
+      result.has(side)
+        == (team.equals_no_case_ascii(side.name)
+          or names.could_mean(
+            names.words(team),
+            if side == :home { @home.words } else { @away.words },
+          ))
+    }
+  }
+
   words = names.words(team)
   sides = Side.all.filter(side => {
     team.equals_no_case_ascii(side.name) or names.fits(words, @name_of(side).words)
