@@ -1,5 +1,6 @@
 // Who is on the field, as the events of a match change that.
-import ./events { Card, Event }
+import ./events { Card }
+import ./lines { Line, Part }
 import ./match_time { MatchTime }
 import ./teams { Player }
 
@@ -10,12 +11,32 @@ pub data Status { presence: Presence, is_booked: Bool = false }
 // What an event does to one of its players.
 pub type Role = scores | is_shown(Card) | comes_on | goes_off
 
-pub fn roles(event: Event) -> List<(Player, Role)> {
-  match event {
-    :goal(goal) => [(goal.credit.scorer, :scores)]
-    :card(card, player) => [(player, :is_shown(card))]
-    :substitution(on, off) => [(on, :comes_on), (off, :goes_off)]
+pub spec fn roles_in(part: Part) -> [(Player, Role)] {
+  match part {
+    :event(:goal(goal)) => [(goal.credit.scorer, :scores)]
+    :event(:card(card, player)) => [(player, :is_shown(card))]
+    :event(:substitution(on, off)) => [(on, :comes_on), (off, :goes_off)]
+    :prose(_) | :verbatim(_) | :score => []
   }
+}
+
+pub spec fn roles_on(line: Line) -> [(Player, Role)] { line.parts.flat_map(part => roles_in(part)) }
+
+// The players in a line's events, in order.
+pub fn roles(line: Line) -> List<(Player, Role)> {
+  claim result == roles_on(line)
+
+  var found = List<(Player, Role)>()
+  for part in line.parts {
+    :event(event) = part else continue
+    match event {
+      :goal(goal) => found.push((goal.credit.scorer, :scores))
+      :card(card, player) => found.push((player, :is_shown(card)))
+      :substitution(on, off) => found += [(on, :comes_on), (off, :goes_off)]
+    }
+  }
+
+  found
 }
 
 pub fn Status.after(self, role: Role, time: MatchTime) -> Status {
@@ -29,6 +50,14 @@ pub fn Status.after(self, role: Role, time: MatchTime) -> Status {
   claim if role == :is_shown(:yellow) {
     result.is_booked
       and if @is_booked { result.presence is :sent_off(_) } else { result.presence == @presence }
+  }
+
+  // A substitute does come on, a red card is for good, and a booking is never forgotten.
+  claim if role == :comes_on and @presence is not :sent_off(_) { result.presence == :on_field }
+  claim if role == :is_shown(:red) { result.presence is :sent_off(_) }
+  claim result.is_booked == (@is_booked or role == :is_shown(:yellow))
+  claim if role == :goes_off {
+    result.presence == if @presence == :on_field { :substituted(time) } else { @presence }
   }
 
   presence: Presence = match (@presence, role) {
@@ -46,6 +75,12 @@ pub fn Status.after(self, role: Role, time: MatchTime) -> Status {
 pub fn Status.is_out_of_place(self, role: Role, time: MatchTime) -> Bool {
   claim if role is :scores | :goes_off | :is_shown(:yellow) { result == (@presence != :on_field) }
   claim if @presence == :on_field { result == (role == :comes_on) }
+  claim if role == :comes_on { result == (@presence != :on_bench) }
+
+  // Only a repeated dismissal excuses any other event for a player who is off the field.
+  claim if role != :comes_on and @presence != :on_field and not result {
+    role == :is_shown(:red) and @is_booked and @presence == :sent_off(time)
+  }
 
   match (role, @presence) {
     (:comes_on, presence) => presence != :on_bench
@@ -56,9 +91,36 @@ pub fn Status.is_out_of_place(self, role: Role, time: MatchTime) -> Bool {
   }
 }
 
+pub spec fn status_at_kickoff(player: Player) -> Status {
+  Status { presence: if player.is_starter { :on_field } else { :on_bench } }
+}
+
+pub spec fn Status.after_roles(
+  self,
+  player: Player,
+  played: [(Player, Role)],
+  time: MatchTime,
+) -> Status {
+  (who, role) = played.last() else return self
+  status = @after_roles(player, played[..played.size - 1], time)
+  if who == player { status.after(role, time) } else { status }
+}
+
+// Follows one player from the kickoff through these lines.
+pub spec fn status_after(player: Player, lines: [Line]) -> Status {
+  last = lines.last() else return status_at_kickoff(player)
+  status_after(player, lines[..lines.size - 1]).after_roles(player, roles_on(last), last.time)
+}
+
 pub type Field { statuses: Map<Player, Status> }
 
+pub spec fn Field.recorded(self, player: Player) -> Status {
+  @statuses.get(player) else status_at_kickoff(player)
+}
+
 pub fn Field.at_kickoff(players: [Player]) -> Field {
+  claim every player: Player { result.recorded(player) == status_at_kickoff(player) }
+
   Field {
     statuses: Map.of(players, player => {
       (player, Status { presence: if player.is_starter { :on_field } else { :on_bench } })
@@ -67,9 +129,16 @@ pub fn Field.at_kickoff(players: [Player]) -> Field {
 }
 
 pub fn Field.status(self, player: Player) -> Status {
+  claim result == @recorded(player)
+
   @statuses.get(player) else panic("every player is from the team sheets")
 }
 
 pub fn Field.apply(edit self, player: Player, role: Role, time: MatchTime) {
+  claim @recorded(player) == (old self).recorded(player).after(role, time)
+  claim every other: Player {
+    other == player or @recorded(other) == (old self).recorded(other)
+  }
+
   @statuses[player] = @status(player).after(role, time)
 }
