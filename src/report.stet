@@ -15,15 +15,26 @@ pub fn write(bytes: [u8]) -> Text {
   flags_by_line = flags.find(account.lines, file.teams)
 
   var rows: List<Text> = ["{file.teams.home.text} v {file.teams.away.text}", ""]
-  var flagged = List<MatchTime>()
   for at, line in account.lines {
     rows += line_rows(line, account.scores[at], flags_by_line[at])
-    if not flags_by_line[at].is_empty() { flagged.push(line.time) }
   }
 
   if not account.lines.is_empty() { rows.push("") }
-  rows += summary.write(account, file.teams, flagged)
+  rows += summary.write(account, file.teams, flagged_times(account.lines, flags_by_line))
   rows.map(row => "{printf.replace_control_chars(row)}\n").join("")
+}
+
+fn flagged_times(lines: [Line], flags_by_line: [List<Text>]) -> List<MatchTime> {
+  require flags_by_line.size == lines.size
+  claim result
+    == range_list(0, lines.size).filter(at => flags_by_line[at].size >= 1).map(at => lines[at].time)
+
+  var flagged = List<MatchTime>()
+  for at, line in lines {
+    if not flags_by_line[at].is_empty() { flagged.push(line.time) }
+  }
+
+  flagged
 }
 
 fn line_rows(line: Line, score: Score, line_flags: [Text]) -> List<Text> {

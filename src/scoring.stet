@@ -15,11 +15,16 @@ spec fn is_goal_for(part: Part, side: Side) -> Bool {
     and if credit.is_own_goal { credit.scorer.side != side } else { credit.scorer.side == side }
 }
 
-spec fn goals_in(parts: [Part], side: Side) -> Int { parts.count(part => is_goal_for(part, side)) }
+pub spec fn goals_in(parts: [Part], side: Side) -> Int {
+  parts.count(part => is_goal_for(part, side))
+}
+
+pub spec fn goals_for(lines: [Line], side: Side) -> Int {
+  lines.sum(line => goals_in(line.parts, side))
+}
 
 pub spec fn is_score_of(score: Score, lines: [Line]) -> Bool {
-  score.home == lines.sum(line => goals_in(line.parts, :home))
-    and score.away == lines.sum(line => goals_in(line.parts, :away))
+  score.home == goals_for(lines, :home) and score.away == goals_for(lines, :away)
 }
 
 pub fn credited_side(credit: Credit) -> Side {

@@ -2,6 +2,7 @@
 import unicode
 import ./account { Account }
 import ./events { Card, Goal }
+import ./lines { Line, Part }
 import ./match_time { MatchTime }
 import ./scoring
 import ./teams { Player, Side, Teams }
@@ -37,25 +38,99 @@ fn result_line(account: Account, teams: Teams) -> Text {
   if account.half_time_score() is some(score) { "{line} (half-time {score})" } else { line }
 }
 
-fn sort_into_sections(account: Account) -> Sections {
-  var sections = Sections {}
-  for line in account.lines {
-    for event in line.events() {
-      match event {
-        :goal(goal) => sections.add_goal(line.time, goal)
-        :card(card, player) => sections.add_card(line.time, card, player)
-        :substitution(on, _) => {
-          sections.substitutions.push(Row {
-            time: line.time,
-            side: on.side,
-            text: event.player_names(),
-          })
-        }
-      }
+spec type Section = goals | canceled_goals | cards | substitutions
+
+// The section and the team that a part of a line has to be listed under.
+spec fn heading_for(part: Part) -> (Section, Side)? {
+  :event(event) = part else return none
+  match event {
+    :goal(goal) => {
+      is_for_home = (goal.credit.scorer.side == :home) != goal.credit.is_own_goal
+      side: Side = if is_for_home { :home } else { :away }
+      (if goal.canceled_at is none { :goals } else { :canceled_goals }, side)
     }
+    :card(_, player) => (:cards, player.side)
+    :substitution(on, _) => (:substitutions, on.side)
+  }
+}
+
+spec fn rows_for(part: Part, time: MatchTime, wanted: Section) -> [(MatchTime, Side)] {
+  if heading_for(part) is some((kind, side)) and kind == wanted { [(time, side)] } else { [] }
+}
+
+spec fn rows_for_line(line: Line, wanted: Section) -> [(MatchTime, Side)] {
+  line.parts.flat_map(part => rows_for(part, line.time, wanted))
+}
+
+spec fn Sections.listed(self, wanted: Section) -> [(MatchTime, Side)] {
+  rows = match wanted {
+    :goals => @goals
+    :canceled_goals => @canceled_goals
+    :cards => @cards
+    :substitutions => @substitutions
+  }
+
+  rows.map(row => (row.time, row.side))
+}
+
+spec fn Sections.goals_for(self, side: Side) -> Int { @goals.count(row => row.side == side) }
+
+fn sort_into_sections(account: Account) -> Sections {
+  // Each event has one row, in the commentary's order, with its time and its team.
+  claim every kind: Section {
+    result.listed(kind) == account.lines.flat_map(line => rows_for_line(line, kind))
+  }
+
+  // So a reader who counts the goals that are listed gets the result.
+  claim every side: Side {
+    result.goals_for(side) == scoring.goals_for(account.lines, side)
+  }
+
+  var sections = Sections {}
+  for at, line in account.lines {
+    invariant every kind: Section {
+      sections.listed(kind) == account.lines[..at].flat_map(each => rows_for_line(each, kind))
+    }
+
+    invariant every side: Side {
+      sections.goals_for(side) == scoring.goals_for(account.lines[..at], side)
+    }
+
+    sections.add_line(line)
   }
 
   sections
+}
+
+fn Sections.add_line(edit self, line: Line) {
+  claim every kind: Section {
+    @listed(kind) == (old self).listed(kind) + rows_for_line(line, kind)
+  }
+
+  claim every side: Side {
+    @goals_for(side) == (old self).goals_for(side) + scoring.goals_in(line.parts, side)
+  }
+
+  for at, part in line.parts {
+    invariant every kind: Section {
+      @listed(kind)
+        == (old self).listed(kind)
+          + line.parts[..at].flat_map(each => rows_for(each, line.time, kind))
+    }
+
+    invariant every side: Side {
+      @goals_for(side) == (old self).goals_for(side) + scoring.goals_in(line.parts[..at], side)
+    }
+
+    :event(event) = part else continue
+    match event {
+      :goal(goal) => @add_goal(line.time, goal)
+      :card(card, player) => @add_card(line.time, card, player)
+      :substitution(on, _) => {
+        @substitutions.push(Row { time: line.time, side: on.side, text: event.player_names() })
+      }
+    }
+  }
 }
 
 fn Sections.add_goal(edit self, time: MatchTime, goal: Goal) {
