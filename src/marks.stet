@@ -27,10 +27,21 @@ pub spec fn looks_back(piece: Piece, now: MatchTime) -> Bool {
   not now.is_before(correction.time()) and not (correction is :add(time, _) and time == now)
 }
 
+spec fn has_no_goal(pieces: [Piece]) -> Bool {
+  every piece in pieces { piece is not :part(:event(:goal(_))) }
+}
+
 // `now` is the time of the entry that the text is in.
 pub fn read(text: Str, teams: Teams, now: MatchTime) -> List<Piece> {
   claim if succeeds {
     every piece in result { looks_back(piece, now) }
+  }
+
+  // No placeholder is accepted that would count a goal after it, as well as one before it.
+  claim if succeeds {
+    every at, piece in result {
+      piece != :part(:score) or has_no_goal(result[..at]) or has_no_goal(result[at..])
+    }
   }
 
   pieces = split_at_marks(text, teams, now)
