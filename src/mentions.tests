@@ -1,0 +1,49 @@
+fn squad() -> Teams {
+  full_names: List<Text> = [
+    "Marco Silva", "Rui Silva", "Jean-Paul Roux", "Paul Long", "Jin Park", "김 민수", "राम", "रमा",
+  ]
+  Teams {
+    home: Name("Long Eaton"),
+    away: Name("Park Rovers"),
+    players: List.filled_by(full_names.size, at => {
+      Player { side: :home, number: at, name: Name(full_names[at]), is_starter: true }
+    }),
+  }
+}
+
+// Who each name in the sentence could be.
+fn named_in(prose: Str) -> Text {
+  find(prose, squad())
+    .map(mention => mention.players.map(player => player.name.text).join(" or "))
+    .join("; ")
+}
+
+table Sample  | prose: Str            | named: Str {
+  surname     | "Roux"                | "Jean-Paul Roux"
+  shared_name | "Silva"               | "Marco Silva or Rui Silva"
+  full_name   | "Rui Silva's cross"   | "Rui Silva"
+  hyphen      | "Jean-Paul"           | "Jean-Paul Roux"
+  initial     | "M. Silva"            | "Marco Silva"
+  no_space    | "R.Silva"             | "Rui Silva"
+  half_name   | "J.-Paul"             | "Jean-Paul Roux"
+  comma       | "Marco, Silva"        | "Marco Silva; Marco Silva or Rui Silva"
+  neighbors   | "a Park-Roux one-two" | "Jin Park; Jean-Paul Roux"
+  contraction | "Long'll run"         | "Paul Long"
+  no_case     | "민수"                | "김 민수"
+  vowel_sign  | "रमा"                 | "रमा"
+  lower_case  | "a long ball"         | ""
+  home_team   | "Long Eaton"          | ""
+  away_team   | "Park Rovers' fans"   | ""
+}
+
+test "finds the players that a name fits" {
+  sample = each(Sample.all)
+  expect named_in(sample.prose) == sample.named
+}
+
+test "a name is found whatever else is in the sentence" (samples: List<Sample>) {
+  named = samples.filter(sample => not sample.named.is_empty()).map(sample => sample.named)
+  for gap in [", ", ". ", " and ", "—", " (", "/"] {
+    expect named_in(samples.map(sample => sample.prose).join(gap)) == named.join("; ")
+  }
+}
