@@ -27,3 +27,15 @@ test "any words may stand in a sentence or a name" (text: Text) {
 test "control characters don't reach the terminal" {
   expect printed(["1 a\u{1b}[2Jb"]) == ["1'  0-0  a�[2Jb"]
 }
+
+test "the summary's columns line up, whichever team has the longer name" {
+  (first, second) = each(("home", "away"), ("away", "home"))
+  sheets = "{first}: Köln\nstarting: 1 Al Day\n{second}: AZ\nstarting: 2 Bo Fox"
+  expect write("{sheets}\n5 \{red: Day} \{red: Fox}")
+    .ends_with("     5'  Köln  Al Day (red)\n     5'  AZ    Bo Fox (red)\n")
+}
+
+test "only a line that starts with # is a comment" {
+  expect printed(["1 The #9 shoots.", "  # 2 A note.", "3 #derby"])
+    == ["1'  0-0  The #9 shoots.", "3'  0-0  #derby"]
+}

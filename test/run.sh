@@ -16,3 +16,11 @@ test "$code" = 1
 test ! -s out
 echo 'commentary: line 13: "Silva" could be Marco Silva (Harbour Town 9) or Rui Silva (Millbrook Rovers 9)' |
   diff - err
+
+# Output that can't be written isn't passed off as an account.
+if [ -w /dev/full ]; then
+  code=0
+  "$PROGRAM" "$examples/derby.txt" > /dev/full 2> err || code=$?
+  test "$code" = 3
+  grep -q '^commentary: the output is incomplete: ' err
+fi
