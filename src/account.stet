@@ -44,7 +44,6 @@ pub fn Account.half_time_score(self) -> Score? {
   prove @lines.filter(line => counts_at_half_time(line)) == @lines[..second_half] by {
     filter_all(@lines[..second_half], line => counts_at_half_time(line))
     filter_none(@lines[second_half..], line => counts_at_half_time(line))
-    filter_join(@lines[..second_half], @lines[second_half..], line => counts_at_half_time(line))
   }
 
   @score_before(second_half)

@@ -36,6 +36,8 @@ pub fn apply(entries: [Entry]) -> List<Line> {
   }
 
   var draft = Draft {}, found = List<Mistake>()
+
+  // Once a mistake is found, this is the time that the first refused correction names.
   spec var refused: MatchTime = :full_time
   for done, entry in entries {
     invariant draft.is_indexed()
@@ -87,13 +89,6 @@ fn Draft.start_line(edit self, take line: Line) -> Size {
   proved require @is_indexed() and line.parts.is_empty()
   claim @is_indexed() and result == (old @lines).size and @lines == old @lines + [old line]
   claim every time: MatchTime { goals_at(@lines, time) == goals_at(old @lines, time) }
-
-  prove every time: MatchTime {
-    goals_at(@lines + [line], time) == goals_at(@lines, time)
-      and lists_goals(@places_at(time), @lines + [line], time)
-  } by {
-    starting_a_line(@lines, line, @places_at(time), time)
-  }
 
   index = @lines.size
   @lines.push(line)

@@ -76,16 +76,8 @@ fn play_events(
   claim result.is_empty() != has_misplaced_player(line, above)
 
   var flags = List<Text>()
-  roles = field.roles(line)
-  for at, (player, role) in roles {
-    invariant every each: Player {
-      state.recorded(each) == status_after(each, above).after_roles(each, roles[..at], line.time)
-    }
-
-    invariant flags.is_empty() != any done in 0..at { is_misplaced(line, above, done) }
-
+  for (player, role) in field.roles(line) {
     status = state.status(player)
-    prove status.is_out_of_place(role, line.time) == is_misplaced(line, above, at)
     if status.is_out_of_place(role, line.time) {
       flags.push_unique("{whereabouts(player, status.presence, teams)}.")
     }
@@ -104,10 +96,7 @@ fn check_prose(line: Line, teams: Teams, state: Field, above: ProofOnly<[Line]>)
 
   marked = marked_players(line)
   var flags = List<Text>()
-  for at, part in line.parts {
-    invariant flags.is_empty()
-      != any done in line.parts[..at] { names_absent_player(done, line, above, teams) }
-
+  for part in line.parts {
     :prose(prose) = part else continue
     flag_mentions(edit flags, mentions.find(prose, teams), marked, state, teams)
   }

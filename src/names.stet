@@ -78,12 +78,7 @@ pub fn count_in_order(typed: [Word], full_name: [Word]) -> Size {
   }
 
   var matched = 0
-  for at, word in full_name {
-    invariant 0 <= matched <= typed.size
-    invariant every count in 0..=typed.size {
-      appear_in_order(typed[..count], full_name[..at]) == (count <= matched)
-    }
-
+  for word in full_name {
     if matched < typed.size and typed[matched].stands_for(word) { matched += 1 }
   }
 

@@ -44,7 +44,6 @@ pub fn running_scores(lines: [Line]) -> List<Score> {
   var scores = List<Score>(), score = Score {}
   for at, line in lines {
     invariant is_score_of(score, lines[..at])
-    invariant scores.size == at and (at == 0 or scores[at - 1] == score)
 
     score = score.after(line.parts)
     scores.push(score)

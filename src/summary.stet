@@ -92,10 +92,6 @@ fn sort_into_sections(account: Account) -> Sections {
       sections.listed(kind) == account.lines[..at].flat_map(each => rows_for_line(each, kind))
     }
 
-    invariant every side: Side {
-      sections.goals_for(side) == scoring.goals_for(account.lines[..at], side)
-    }
-
     sections.add_line(line)
   }
 

@@ -1,3 +1,5 @@
+// Shows that each edit keeps a draft's `goals_by_time` in step with its lines, so that editing the
+// goal at a place is the same as editing the goal with that number in replay.stet.
 part of corrections
 
 // How many goals of this time come before the place.
@@ -40,26 +42,11 @@ proof fn split_lines(lines: [Line], at: Int, time: MatchTime) {
   require 0 <= at < lines.size
   claim goals_at(lines, time)
     == goals_at(lines[..at], time) + goals_on(lines[at], time) + goals_at(lines[at + 1..], time)
-
-  flat_map_join(lines[..at + 1], lines[at + 1..], line => goals_on(line, time))
 }
 
 proof fn split_parts(parts: [Part], at: Int) {
   require 0 <= at < parts.size
   claim goals_in(parts) == goals_in(parts[..at]) + goal_in(parts[at]) + goals_in(parts[at + 1..])
-
-  flat_map_join(parts[..at + 1], parts[at + 1..], part => goal_in(part))
-}
-
-proof fn starting_a_line(before: [Line], line: Line, places: [Place], time: MatchTime) {
-  require line.parts.is_empty(), lists_goals(places, before, time)
-  claim goals_at(before + [line], time) == goals_at(before, time)
-  claim lists_goals(places, before + [line], time)
-
-  prove every index, place in places { holds_goal(before + [line], place, time, index) } by {
-    prove holds_goal(before, place, time, index)
-    prove (before + [line])[..place.line] == before[..place.line]
-  }
 }
 
 // An edit to one line keeps a goal's index, unless it adds or removes a goal before that one.
@@ -85,14 +72,7 @@ proof fn keeps_goal(
 
   claim holds_goal(after, place, time, index)
 
-  if line < place.line {
-    split_lines(before[..place.line], line, time)
-    split_lines(after[..place.line], line, time)
-    prove after[..place.line][..line] == before[..place.line][..line]
-    prove after[..place.line][line + 1..] == before[..place.line][line + 1..]
-  } else {
-    prove after[..place.line] == before[..place.line]
-  }
+  if line < place.line { split_lines(after[..place.line], line, time) }
 }
 
 proof fn editing_a_line(before: [Line], after: [Line], line: Int, time: MatchTime) {
@@ -105,11 +85,6 @@ proof fn editing_a_line(before: [Line], after: [Line], line: Int, time: MatchTim
     == goals_at(before[..line], time)
       + goals_on(after[line], time)
       + goals_at(before[line + 1..], time)
-
-  split_lines(before, line, time)
-  split_lines(after, line, time)
-  prove after[..line] == before[..line]
-  prove after[line + 1..] == before[line + 1..]
 }
 
 proof fn adding_a_part(
@@ -159,10 +134,7 @@ proof fn replacing_a_part(parts: [Part], at: Int, part: Part) {
   claim goals_in(parts.with_item_at(at, part))
     == goals_in(parts[..at]) + goal_in(part) + goals_in(parts[at + 1..])
 
-  split_parts(parts, at)
   split_parts(parts.with_item_at(at, part), at)
-  prove parts.with_item_at(at, part)[..at] == parts[..at]
-  prove parts.with_item_at(at, part)[at + 1..] == parts[at + 1..]
 }
 
 // The lists differ only in the goal at this place.
@@ -218,11 +190,6 @@ proof fn editing_a_goal(before: [Line], after: [Line], place: Place, time: Match
   part = after[place.line].parts[place.part]
   editing_a_line(before, after, place.line, time)
   replacing_a_part(parts, place.part, part)
-  front = goals_at(before[..place.line], time) + goals_in(parts[..place.part])
-  back = goals_in(parts[place.part + 1..]) + goals_at(before[place.line + 1..], time)
-  prove front.size == index
-  prove goals_at(before, time) == front + [goal_in(parts[place.part])[0]] + back
-  prove goals_at(after, time) == front + [goal_in(part)[0]] + back
 }
 
 proof fn reading_a_goal(lines: [Line], place: Place, time: MatchTime, index: Int) {
@@ -231,7 +198,6 @@ proof fn reading_a_goal(lines: [Line], place: Place, time: MatchTime, index: Int
     and goals_at(lines, time)[index] == goal_in(lines[place.line].parts[place.part])[0]
 
   split_lines(lines, place.line, time)
-  split_parts(lines[place.line].parts, place.part)
 }
 
 proof fn reading_the_goals(lines: [Line], places: [Place], time: MatchTime) {
@@ -249,6 +215,7 @@ spec fn have_same_times(before: [Line], after: [Line]) -> Bool {
   after.size == before.size and every at, line in after { line.time == before[at].time }
 }
 
+// What the goals of `time` have to be after a correction that's written in this line.
 spec fn Draft.corrected(
   self,
   line: Int,
@@ -258,6 +225,7 @@ spec fn Draft.corrected(
   after_piece(goals_at(@lines, time), time, :correction(correction), (try @lines.get(line)).time)
 }
 
+// Whether a correction was made, or else refused, as the replay says that it has to be.
 spec fn is_outcome(
   before: Draft,
   after: Draft,
@@ -299,7 +267,6 @@ proof fn part_was_added(before: Draft, after: Draft, line: Int, part: Part) {
           + if time == before.lines[line].time { goal_in(part) } else { [] }
   } by {
     adding_a_part(before.lines, after.lines, line, part, before.places_at(time), time)
-    prove after.lines[line].parts[..before.lines[line].parts.size] == before.lines[line].parts
   }
 }
 
@@ -310,13 +277,7 @@ proof fn parts_were_kept(before: Draft, after: Draft, line: Int) {
     lists_goals(before.places_at(time), after.lines, time)
       and goals_at(after.lines, time) == goals_at(before.lines, time)
   } by {
-    editing_a_line(before.lines, after.lines, line, time)
     reading_the_goals(before.lines, before.places_at(time), time)
-    prove every index, place in before.places_at(time) {
-      holds_goal(after.lines, place, time, index)
-    } by {
-      keeps_goal(before.lines, after.lines, line, place, time, index)
-    }
   }
 }
 
