@@ -31,6 +31,7 @@ table Sample  | prose: Str            | named: Str {
   contraction | "Long'll run"         | "Paul Long"
   no_case     | "민수"                | "김 민수"
   vowel_sign  | "रमा"                 | "रमा"
+  no_vowel    | "रम"                  | ""
   lower_case  | "a long ball"         | ""
   home_team   | "Long Eaton"          | ""
   away_team   | "Park Rovers' fans"   | ""
