@@ -68,19 +68,21 @@ were typed, and are flagged if any player that they fit was off the field.
 
 ## What's proved and what's tested
 
-Proved, for any input on which the code returns:
-- The score that's worked out for each line is the number of goals that still stand on that line and
-  those above it, with own goals counted for the other side, and it never goes down. The summary's
-  result counts all the lines.
-- The lines are put in match order, and the sorting loses none. First-half added time comes before
-  half-time and all of the second half.
-- The choice of a player for a marked name succeeds exactly when one player fits, and gives that one.
-- A correction without a `#` number picks a goal only if the minute's list of goals has just one.
-- An event never brings back a player who was sent off, and a red card or a second yellow takes a
-  player off. A player's status counts as wrong for a goal exactly when it isn't "on the field".
+The proofs hold for any input on which the code returns. Each is about one stage of the work.
 
-Only tested: reading the file, which players a name fits, refusing the file when no player is chosen,
-finding and changing the goal that a correction names, keeping each player's status from line to
-line, finding unmarked names, the rest of the summary, and the printed text. Besides examples,
-generated matches are compared with a plain model, and test/large.sh runs 60,000 entries through the
-built program.
+| Stage | Proved | Only tested |
+|-|-|-|
+| Marked names | A name fits a player exactly when its words are in the player's name, in order, and aren't all initials. A name or number is accepted exactly when it fits one player, on the team that's given if there is one, and then means that player. | Splitting a name into words and a team, ignoring case and accents, putting the player in the mark's event, and refusing the file if there's none |
+| Entries | No entry is accepted that corrects a later time, or has `{score}` between two of its goals. | All the rest of reading the file, including that every line becomes an entry |
+| Corrections | Each entry becomes one line, with its time, prose, `{score}` marks, goals, cards and substitutions in order, and an event that's added at an earlier time gets a line there. Each cancellation or change is made to the goal that it names and no other. They're refused exactly when one doesn't name a single standing goal, or would change nothing. | The words that stand in for a correction or `{text: …}`, whom a correction excuses from flags, a goal's history of changes, and the list of mistakes |
+| Order | The lines are put in match order, none is lost, and those with the same time keep their order. First-half added time comes before half-time and all of the second half. | Reading a time |
+| Scores | A line's score is the goals that still stand on it and above it, with own goals counted for the other side, and it never goes down. The result counts all the lines. The half-time score counts those up to and including HT, and is given exactly when there's a line at HT or later. | Printing each score on its own line |
+| Flags | A line is flagged exactly when one of its events has a player who was out of place, or an unmarked name that was found in it fits a player who was off the field and isn't in its marks. Out of place means off the field, or for a player who comes on, not an unused substitute. Only a red card for a booked player in the minute of their dismissal may be excused. Players are followed through every substitution and card, and nobody who is sent off returns. | Finding the unmarked names in a sentence, and which players the flags name |
+| Summary | Each event has one row, in match order, in the right section and with its time and team. Each team has as many rows of goals as the result gives it. Each line that has a flag is among the flagged lines once. | The names and notes in the rows, and the sections' titles |
+
+Passing each stage's answer on to the next, the printed text and the exit codes are only tested too.
+
+Besides examples, src/model.tests compares the whole account, the summary and the list of mistakes
+with a plain model, on generated matches. Those have several marks and names on a line, corrections
+at any time, names that fit two players, and corrections that have to be refused. test/large.sh runs
+60,000 entries through the built program.
