@@ -60,6 +60,9 @@ pub fn Status.after(self, role: Role, time: MatchTime) -> Status {
     result.presence == if @presence == :on_field { :substituted(time) } else { @presence }
   }
 
+  // A dismissal has the time of its card, which decides whether a red card may repeat it.
+  claim if result.presence is :sent_off(when) { when == time or result.presence == @presence }
+
   presence: Presence = match (@presence, role) {
     (:sent_off(_), _) => @presence
     (_, :is_shown(card)) if card == :red or @is_booked => :sent_off(time)
