@@ -39,3 +39,10 @@ test "only a line that starts with # is a comment" {
   expect printed(["1 The #9 shoots.", "  # 2 A note.", "3 #derby"])
     == ["1'  0-0  The #9 shoots.", "3'  0-0  #derby"]
 }
+
+test "an entry after a lone carriage return keeps its own time" {
+  expect printed(["10 It's \{score}.\r50 \{goal: Okafor} scores."])
+    == ["10'  0-0  It's 0-0.", "50'  1-0  Ben Okafor scores."]
+  expect printed(["# A note.\r50 \{goal: Okafor} scores.", `FT {score}`])
+    == ["50'  1-0  Ben Okafor scores.", "FT  1-0  1-0"]
+}
