@@ -1,3 +1,4 @@
+import unicode
 import ./helpers { mistakes_in, printed, team_sheets }
 
 const every_mark = """
@@ -45,4 +46,21 @@ test "an entry after a lone carriage return keeps its own time" {
     == ["10'  0-0  It's 0-0.", "50'  1-0  Ben Okafor scores."]
   expect printed(["# A note.\r50 \{goal: Okafor} scores.", `FT {score}`])
     == ["50'  1-0  Ben Okafor scores.", "FT  1-0  1-0"]
+}
+
+// The account, or else the numbers of the lines that have mistakes.
+fn outcome(file: Str) -> Text {
+  write(file) catch refusal { "{refusal.mistakes.map(mistake => mistake.line_number)}" }
+}
+
+test "all whitespace but a space or a tab ends a line" {
+  file = "{team_sheets}\n# A note.\n\n{every_mark}{each("", "\nsoon\n60 Fine.\n70")}"
+  for code in 0..=0xffff {
+    c = Char.of(u32(code)) else continue
+    if not c.is_space() { continue }
+    usual = if c == '\t' or unicode.category(c) == :space_separator { " " } else { "\n" }
+    expect outcome(file.replace(usual, "{c}")) == outcome(file)
+  }
+
+  expect outcome(file.replace("\n", "\r\n")) == outcome(file)
 }
