@@ -18,6 +18,17 @@ pub data MatchFile { teams: Teams, entries: List<Entry> }
 
 data SourceLine { number: Int, text: Text }
 
+// CR LF has to come before CR, so that it ends just one line.
+const other_line_endings: List<Text> = [
+  "\r\n",
+  "\r",
+  "\u{b}",
+  "\u{c}",
+  "\u{85}",
+  "\u{2028}",
+  "\u{2029}",
+]
+
 // Each stage carries on after a mistake, so that a refusal lists all that it found. The later
 // stages don't run then, since their mistakes might only follow from those.
 pub fn read(input: [u8]) -> MatchFile {
@@ -30,8 +41,10 @@ pub fn read(input: [u8]) -> MatchFile {
 // Leaves out blank lines and comments, and turns each run of whitespace into one space.
 fn decode(input: [u8]) -> List<SourceLine> {
   var lines = List<SourceLine>(), found = List<Mistake>()
-  without_byte_order_mark = input.strip_prefix("\u{feff}") else input
-  for index, bytes in without_byte_order_mark.split('\n').list() {
+  var contents = copy (input.strip_prefix("\u{feff}") else input)
+  for ending in other_line_endings { contents = contents.replace(ending, "\n") }
+
+  for index, bytes in contents.split('\n').list() {
     line = bytes.utf8() else {
       found.push(Mistake { line_number: index + 1, message: "the line isn't UTF-8" })
       continue
