@@ -155,3 +155,7 @@ test "a name of one letter is found at the end of a sentence, but an initial isn
       "20' 김 민수 (Park Rovers 17) was on the bench.",
     ]
 }
+
+test "a name is found right after an emoji" {
+  expect flags_on(["10 ⚽\u{fe0f}Park shoots."]) == ["10' Jin Park (Town 12) was on the bench."]
+}

@@ -38,3 +38,12 @@ test "a substitution needs two players of one team" {
     "9: Jin Park (Town 12) can't come on for Jin Park (Town 12)",
   ]
 }
+
+test "an invisible character or another apostrophe on a team sheet doesn't hide a namesake" {
+  (listed, typed, other) = each(
+    ("Oka\u{ad}for", "Okafor", "Ben Okafor (Town 7)"),
+    ("O‘Neil", "O'Neil", "Sean O'Neil (Park Rovers 15)"),
+  )
+  expect mistakes_in(["starting: 2 Tim {listed}", "10 \{goal: {typed}}"])
+    == ["8: \"{typed}\" could be {other} or Tim {listed} (Park Rovers 2)"]
+}
