@@ -48,3 +48,13 @@ test "a name is found whatever else is in the sentence" (samples: List<Sample>) 
     expect named_in(samples.map(sample => sample.prose).join(gap)) == named.join("; ")
   }
 }
+
+test "sentences that look the same name the same players" {
+  sample = each(Sample.all)
+  for invisible in ["\u{ad}", "\u{200e}", "\u{fe0f}"] {
+    padded = sample.prose.char_list().map(c => "{invisible}{c}").join("") + invisible
+    for apostrophe in ["'", "‘", "´", "ʼ"] {
+      expect named_in(padded.replace("'", apostrophe)) == sample.named
+    }
+  }
+}

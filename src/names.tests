@@ -20,3 +20,20 @@ test "case, accents and the kind of apostrophe don't matter" {
   expect is_name_of(each("O’Neil", "ONeil", "O'Neil's", "'O'Neil's'"), "Sean O'Neil")
   expect is_name_of("민수", "김 민수")
 }
+
+test "no invisible character changes the words, wherever it stands" {
+  text = "J.-P. O'Neil's"
+  for code in 0..=0x10ffff {
+    c = Char.of(u32(code)) else continue
+    if not unicode.is_default_ignorable(c) { continue }
+    for at in 0..=text.size { expect words("{text[..at]}{c}{text[at..]}") == words(text) }
+  }
+}
+
+test "no kind of apostrophe changes the words, wherever it stands" {
+  apostrophe = each("‘", "’", "‛", "`", "´", "ʻ", "ʼ", "′", "＇")
+  text = "J. ONeils run"
+  for at in 0..=text.size {
+    expect words("{text[..at]}{apostrophe}{text[at..]}") == words("{text[..at]}'{text[at..]}")
+  }
+}

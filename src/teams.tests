@@ -55,3 +55,10 @@ test "a word that's one side's and in the other team's name rules nobody out" {
   expect teams.resolve(each("Silva (North)", "Marco (home)")) == player(:home, 9, "Marco Silva")
   expect teams.resolve(each("Silva (away)", "Silva (Home Farm)")) == player(:away, 9, "Rui Silva")
 }
+
+test "an invisible character never settles which of two players is meant" {
+  teams = Teams { ..derby(), away: Name("Home Farm") }
+  typed = each("Silva", "Sam Reed", "9", "Silva (Home)", "9 (home)")
+  at = each(0..=typed.size)
+  expect teams.resolve("{typed[..at]}\u{200b}{typed[at..]}") fails Problem { .. }
+}
