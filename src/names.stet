@@ -7,27 +7,38 @@ pub data Word {
   is_initial: Bool,  // It's one letter and a period.
 }
 
-// A word, and the bytes of the text that it takes up.
-pub data Token { word: Word, start: Size, end: Size }
+// A word as it's written, and what stands between it and the next one.
+pub data Token { word: Word, text: Text, gap: Text }
 
 pub fn words(text: Str) -> List<Word> { tokens(text).map(token => token.word) }
 
 // Splits at spaces, hyphens and other punctuation.
 pub fn tokens(text: Str) -> List<Token> {
-  var found = List<Token>(), rest = text
-  loop {
-    (_, from_word) = unicode.split_prefix_where(rest, c => not is_word_char(c))
-    if from_word.is_empty() { return found }
-    (word, after) = unicode.split_prefix_where(from_word, c => is_word_char(c) or is_apostrophe(c))
+  plain = as_it_looks(text)
+  var found = List<Token>(), rest = unicode.split_prefix_where(plain, c => not is_word_char(c)).1
+  while not rest.is_empty() {
+    (word, after) = unicode.split_prefix_where(rest, c => is_word_char(c) or c == '\'')
+    (gap, next) = unicode.split_prefix_where(after, c => not is_word_char(c))
     key = key_of(word)
-    found.push(Token {
-      word: Word { key, is_initial: key.char_count() == 1 and after.starts_with(".") },
-      start: text.size - from_word.size,
-      end: text.size - after.size,
-    })
-
-    rest = after
+    is_initial = key.char_count() == 1 and gap.starts_with(".")
+    found.push(Token { word: Word { key, is_initial }, text: word, gap })
+    rest = next
   }
+
+  found
+}
+
+// Leaves out invisible characters, and makes every apostrophe the plain one.
+pub fn as_it_looks(text: Str) -> Text {
+  var plain = ""
+  for c in text.chars {
+    match c {
+      '‘' | '’' | '‛' | '`' | '´' | 'ʻ' | 'ʼ' | '′' | '＇' => plain.push('\'')
+      else => if not unicode.is_default_ignorable(c) { plain.push_char(c) }
+    }
+  }
+
+  plain
 }
 
 fn is_word_char(c: Char) -> Bool {
@@ -36,11 +47,8 @@ fn is_word_char(c: Char) -> Bool {
     or unicode.category(c) is :nonspacing_mark | :spacing_mark
 }
 
-fn is_apostrophe(c: Char) -> Bool { c is '\'' | '’' }
-
 fn key_of(word: Str) -> Text {
-  folded = text_search.fold(unicode.nfc(word)).replace("’", "'")
-  folded.trim_chars("'").trim_suffix("'s").replace("'", "")
+  text_search.fold(unicode.nfc(word)).trim_chars("'").trim_suffix("'s").replace("'", "")
 }
 
 // A typed name fits if its words all appear in the full name, in the same order. An initial stands

@@ -93,7 +93,8 @@ fn the_only_fit(reference: Reference, players: [Player]) -> Player? {
 
 fn Teams.read_reference(self, typed: Str) -> Reference {
   if typed.strip_suffix(")") is some(opened) and opened.cut_last('(') is (label, some(team)) {
-    return Reference { label: read_label(label.trim()), sides: @sides_called(team.trim()) }
+    sides = @sides_called(names.as_it_looks(team).trim())
+    return Reference { label: read_label(label.trim()), sides }
   }
 
   Reference { label: read_label(typed), sides: [:home, :away] }
