@@ -159,3 +159,9 @@ test "a name of one letter is found at the end of a sentence, but an initial isn
 test "a name is found right after an emoji" {
   expect flags_on(["10 ⚽\u{fe0f}Park shoots."]) == ["10' Jin Park (Town 12) was on the bench."]
 }
+
+test "a name isn't hidden by a word beside it" {
+  sentence = each("It's Park's Rovers debut.", "Nobody can mark Park.", "A Mark-Park one-two.")
+  expect flags_on(["starting: 2 Mark Park", "10 {sentence}"])
+    == [`10' "Park" fits 2 players, and Jin Park (Town 12) was on the bench.`]
+}
