@@ -58,3 +58,29 @@ test "sentences that look the same name the same players" {
     }
   }
 }
+
+test "two words that aren't written as one name each name whom they would alone" {
+  teams = squad()
+  listed = teams.players.map(player => player.name.text) + [teams.home.text, teams.away.text]
+  all_words = listed.join(" ").replace("-", " ")
+  for word in all_words.words() {
+    starts: List<Text> = [
+      "{word}'s ",
+      "{word}'S ",
+      "{word}' ",
+      "{word}'ll ",
+      "{word}-",
+      "{word}, ",
+      "{word} & ",
+      "{word.lower_ascii()} ",
+      "{word.lower_ascii()}-",
+    ]
+    for start in starts {
+      for next in all_words.words() {
+        prose = start + next
+        if listed.any(name => name.contains(prose)) { continue }
+        expect (prose, find(prose, teams)) == (prose, find(start, teams) + find(next, teams))
+      }
+    }
+  }
+}
