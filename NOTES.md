@@ -44,6 +44,8 @@
 - An unmarked word is taken for a name unless it's in lower case or part of a longer team name. It
   isn't flagged if the player is in one of the line's own marks. A name is found before `'s`, `'ll`
   and `'d` too. A lone letter and a period is a name only if it's a whole word of one, as in Jae O.
+- Unmarked words run on into one name past a hyphen or a possessive only where the team sheet has
+  it, and a name starts in lower case only with a particle that the sheet has so, as in de Jong.
 - The summary gives the half-time score once there's an entry at HT or later.
 - Mistakes are listed a stage at a time: the encoding, the team sheets, the entries, and then the
   corrections. Only the first is given for a line that can't be read.

@@ -62,9 +62,12 @@ fn one_letter_name(token: Token, teams: Teams) -> Mention? {
 // in lower case, which keeps "a long ball" from naming a player called Long.
 fn name_length(tokens: [Token], name: Name) -> Int {
   if not name.words.any(word => tokens[0].word.stands_for(word)) { return 0 }
+  listed = names.tokens(name.text)
+  if is_lower_case(tokens[0].text) and not is_particle(tokens[0].word, listed) { return 0 }
+
   var words = List<Word>()
   for at, token in tokens.first_items(name.words.size) {
-    if at > 0 and not runs_on(tokens[at - 1]) { break }
+    if at > 0 and not are_joined(tokens[at - 1], token, listed) { break }
     words.push(token.word)
   }
 
@@ -73,9 +76,27 @@ fn name_length(tokens: [Token], name: Name) -> Int {
   if names.fits(words[..last + 1], name.words) { last + 1 } else { 0 }
 }
 
-// A name doesn't run on past a comma or the end of a sentence.
-fn runs_on(token: Token) -> Bool {
-  if token.word.is_initial { token.gap is "." | ". " | ".-" } else { token.gap is " " | "-" }
+// Here and below, `listed` is a name as its team sheet writes it. A particle, such as the "de" of
+// Luuk de Jong, is in lower case even there, unlike the "mark" of "nobody can mark Silva".
+fn is_particle(word: Word, listed: [Token]) -> Bool {
+  listed.any(token => token.word == word and is_lower_case(token.text))
+    and not listed.all(token => is_lower_case(token.text))
+}
+
+// A name doesn't run on past a comma or the end of a sentence. It runs on past a hyphen or a
+// possessive only where it's listed with one, so "Park's Rovers debut" is about a player.
+fn are_joined(first: Token, second: Token, listed: [Token]) -> Bool {
+  if first.word.is_initial { return first.gap is "." | ". " | ".-" }
+  if first.gap is not "-" | "' " | "'s " | "'S " { return first.gap == " " }
+  for at in 1..listed.size {
+    if first.word == listed[at - 1].word
+        and first.gap.equals_no_case_ascii(listed[at - 1].gap)
+        and second.word.stands_for(listed[at].word) {
+      return true
+    }
+  }
+
+  false
 }
 
 // A word in a script that has no case, such as Korean, isn't in lower case.

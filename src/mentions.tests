@@ -84,3 +84,13 @@ test "two words that aren't written as one name each name whom they would alone"
     }
   }
 }
+
+test "a possessive or a particle is part of a name that's listed with it" {
+  teams = Teams { ..squad(), home: Name("Queen's Park"), away: Name("Unión de Silva") }
+  expect find(each("Queen's Park", "QUEEN’S PARK'S", "de Silva"), teams).is_empty()
+}
+
+test "a name that's listed all in lower case has no particles" {
+  teams = Teams { ..squad(), away: Name("long park") }
+  expect find("a long Park throw", teams).map(mention => mention.text) == ["Park"]
+}

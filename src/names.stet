@@ -7,7 +7,7 @@ pub data Word {
   is_initial: Bool,  // It's one letter and a period.
 }
 
-// A word as it's written, and what stands between it and the next one.
+// A word as it's written, and what stands between it and the next one, with any possessive 's.
 pub data Token { word: Word, text: Text, gap: Text }
 
 pub fn words(text: Str) -> List<Word> { tokens(text).map(token => token.word) }
@@ -17,8 +17,10 @@ pub fn tokens(text: Str) -> List<Token> {
   plain = as_it_looks(text)
   var found = List<Token>(), rest = unicode.split_prefix_where(plain, c => not is_word_char(c)).1
   while not rest.is_empty() {
-    (word, after) = unicode.split_prefix_where(rest, c => is_word_char(c) or c == '\'')
-    (gap, next) = unicode.split_prefix_where(after, c => not is_word_char(c))
+    (whole, after) = unicode.split_prefix_where(rest, c => is_word_char(c) or c == '\'')
+    (_, next) = unicode.split_prefix_where(after, c => not is_word_char(c))
+    word = without_possessive(whole)
+    gap = rest[word.size..rest.size - next.size]
     key = key_of(word)
     is_initial = key.char_count() == 1 and gap.starts_with(".")
     found.push(Token { word: Word { key, is_initial }, text: word, gap })
@@ -47,9 +49,9 @@ fn is_word_char(c: Char) -> Bool {
     or unicode.category(c) is :nonspacing_mark | :spacing_mark
 }
 
-fn key_of(word: Str) -> Text {
-  text_search.fold(unicode.nfc(word)).trim_chars("'").trim_suffix("'s").replace("'", "")
-}
+fn without_possessive(word: Str) -> Str { word.trim_chars("'").trim_suffix("'s").trim_suffix("'S") }
+
+fn key_of(word: Str) -> Text { text_search.fold(unicode.nfc(word)).replace("'", "") }
 
 // A typed name fits if its words all appear in the full name, in the same order. An initial stands
 // for any word that starts with it, but initials alone name nobody.
