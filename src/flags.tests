@@ -165,3 +165,12 @@ test "a name isn't hidden by a word beside it" {
   expect flags_on(["starting: 2 Mark Park", "10 {sentence}"])
     == [`10' "Park" fits 2 players, and Jin Park (Town 12) was on the bench.`]
 }
+
+test "a name that's typed as it's listed doesn't flag somebody else" {
+  expect flags_on([
+    "starting: 2 Kim Min-jae, 3 Jerry St. John",
+    "bench: 16 Kim Min-woo, 17 John Orr",
+    "10 Kim Min-jae clears.",
+    "20 Jerry St. John clears.",
+  ]) == []
+}
