@@ -94,3 +94,19 @@ test "a name that's listed all in lower case has no particles" {
   teams = Teams { ..squad(), away: Name("long park") }
   expect find("a long Park throw", teams).map(mention => mention.text) == ["Park"]
 }
+
+test "a player's or a team's name is read whole when it's typed as it's listed" {
+  links: List<Text> = [" ", "-", "\u{2011}", ". ", " & ", "/", "'s ", " \"", " de ", " J. "]
+  endings = links.map(link => "{link}Park") + ["-park", "\u{2010}park", "\u{2011}park"]
+  for link in links {
+    for ending in endings {
+      name = Name("Silva{link}Roux{ending}")
+      prose = "It's {name.text}'s ball."
+      expect (prose, find(prose, Teams { ..squad(), home: name })) == (prose, [])
+
+      player = Player { side: :away, number: 1, name, is_starter: true }
+      teams = Teams { ..squad(), players: squad().players + [player] }
+      expect (prose, find(prose, teams).flat_map(mention => mention.players)) == (prose, [player])
+    }
+  }
+}
