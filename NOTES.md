@@ -32,7 +32,7 @@
 - Only goals can be canceled or changed. A wrong card or substitution is mended in the file.
 - A name isn't narrowed down by who is on the field, by being one player's whole name, or by the
   other name in a substitution. Shirt numbers are required, and are unique within a team.
-- Invisible characters in a name are ignored, and so is which kind of apostrophe it has.
+- Invisible characters in a name are ignored, and so is which kind of apostrophe or hyphen it has.
 - A team in parentheses that fits both teams rules nobody out. That includes `(home)` when the
   away team's name has that word, as Home Farm's does.
 - A substitution between two teams, or of a player for themselves, is a mistake.
@@ -44,8 +44,9 @@
 - An unmarked word is taken for a name unless it's in lower case or part of a longer team name. It
   isn't flagged if the player is in one of the line's own marks. A name is found before `'s`, `'ll`
   and `'d` too. A lone letter and a period is a name only if it's a whole word of one, as in Jae O.
-- Unmarked words run on into one name past a hyphen or a possessive only where the team sheet has
-  it, and a name starts in lower case only with a particle that the sheet has so, as in de Jong.
+- Unmarked words run on into one name past a space or an initial, and past a possessive or other
+  punctuation only where the team sheet has it. A name starts in lower case only with a particle
+  that the sheet has so, as in de Jong, and ends in lower case only after a hyphen, as in Min-jae.
 - The summary gives the half-time score once there's an entry at HT or later.
 - Mistakes are listed a stage at a time: the encoding, the team sheets, the entries, and then the
   corrections. Only the first is given for a line that can't be read.

@@ -59,7 +59,8 @@ fn one_letter_name(token: Token, teams: Teams) -> Mention? {
 }
 
 // The most tokens from the start of the list that fit this name, or 0. The last of them can't be
-// in lower case, which keeps "a long ball" from naming a player called Long.
+// in lower case, which keeps "a long ball" from naming a player called Long, except after a hyphen,
+// as in Kim Min-jae.
 fn name_length(tokens: [Token], name: Name) -> Int {
   if not name.words.any(word => tokens[0].word.stands_for(word)) { return 0 }
   listed = names.tokens(name.text)
@@ -72,7 +73,8 @@ fn name_length(tokens: [Token], name: Name) -> Int {
   }
 
   in_name = tokens[..names.count_in_order(words, name.words)]
-  last = in_name.find_last_where(token => not is_lower_case(token.text)) else return 0
+  var last = in_name.find_last_where(token => not is_lower_case(token.text)) else return 0
+  while last + 1 < in_name.size and in_name[last].gap == "-" { last += 1 }
   if names.fits(words[..last + 1], name.words) { last + 1 } else { 0 }
 }
 
@@ -83,11 +85,10 @@ fn is_particle(word: Word, listed: [Token]) -> Bool {
     and not listed.all(token => is_lower_case(token.text))
 }
 
-// A name doesn't run on past a comma or the end of a sentence. It runs on past a hyphen or a
-// possessive only where it's listed with one, so "Park's Rovers debut" is about a player.
+// A name runs on past a space or an initial, and past anything else only where it's listed so. Thus
+// "Queen's Park" and "St. Johnstone" are teams, but "Park's Rovers debut" is about a player.
 fn are_joined(first: Token, second: Token, listed: [Token]) -> Bool {
-  if first.word.is_initial { return first.gap is "." | ". " | ".-" }
-  if first.gap is not "-" | "' " | "'s " | "'S " { return first.gap == " " }
+  if first.gap == " " or (first.word.is_initial and first.gap is "." | ". " | ".-") { return true }
   for at in 1..listed.size {
     if first.word == listed[at - 1].word
         and first.gap.equals_no_case_ascii(listed[at - 1].gap)

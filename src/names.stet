@@ -30,12 +30,13 @@ pub fn tokens(text: Str) -> List<Token> {
   found
 }
 
-// Leaves out invisible characters, and makes every apostrophe the plain one.
+// Leaves out invisible characters, and makes every apostrophe and hyphen the plain one.
 pub fn as_it_looks(text: Str) -> Text {
   var plain = ""
   for c in text.chars {
     match c {
       '‘' | '’' | '‛' | '`' | '´' | 'ʻ' | 'ʼ' | '′' | '＇' => plain.push('\'')
+      '\u{2010}' | '\u{2011}' => plain.push('-')
       else => if not unicode.is_default_ignorable(c) { plain.push_char(c) }
     }
   }
