@@ -174,3 +174,9 @@ test "a name that's typed as it's listed doesn't flag somebody else" {
     "20 Jerry St. John clears.",
   ]) == []
 }
+
+test "the words A and I aren't the initials on a team sheet" {
+  expect flags_on(["bench: 16 A. Lund, 17 I. Orr", "10 A corner, I'd say."]) == []
+  expect flags_on(["starting: 2 A. Park", "10 A Park corner."])
+    == [`10' "Park" fits 2 players, and Jin Park (Town 12) was on the bench.`]
+}
