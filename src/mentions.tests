@@ -110,3 +110,21 @@ test "a player's or a team's name is read whole when it's typed as it's listed" 
     }
   }
 }
+
+test "shortening a listed name to an initial doesn't change where a letter names the player" {
+  listing = each("_ Silva", "Silva _", "Jo _ Silva")
+  for letter in "AIOÉЯ".chars {
+    for sentence in ["_ ball", "_'d say", "_ Silva shot", "_. Silva", "Silva _ think", "Plan _."] {
+      prose = sentence.replace("_", "{letter}")
+      expect fits_with(listing.replace("_", "{letter}."), prose)
+        == fits_with(listing.replace("_", "{letter}na"), prose)
+    }
+  }
+}
+
+// Each name in the sentence and how many players it fits, once this player has joined the squad.
+fn fits_with(full_name: Str, prose: Str) -> List<(Text, Int)> {
+  player = Player { side: :away, number: 1, name: Name(full_name), is_starter: true }
+  find(prose, Teams { ..squad(), players: squad().players + [player] })
+    .map(mention => (mention.text, mention.players.size))
+}
