@@ -69,6 +69,9 @@ fn name_length(tokens: [Token], name: Name) -> Int {
   var words = List<Word>()
   for at, token in tokens.first_items(name.words.size) {
     if at > 0 and not are_joined(tokens[at - 1], token, listed) { break }
+
+    // The word "A" would fit the initial of A. Lund, which is no whole word of that name.
+    if not token.word.is_initial and not name.words.has(token.word) { break }
     words.push(token.word)
   }
 
