@@ -47,3 +47,8 @@ test "an invisible character or another apostrophe on a team sheet doesn't hide 
   expect mistakes_in(["starting: 2 Tim {listed}", "10 \{goal: {typed}}"])
     == ["8: \"{typed}\" could be {other} or Tim {listed} (Park Rovers 2)"]
 }
+
+test "an initial with no period isn't guessed to be the player who is listed by it" {
+  expect mistakes_in(["starting: 2 M. Silva", `10 {goal: M Silva}`])
+    == [`8: "M Silva" could be Marco Silva (Town 9) or M. Silva (Park Rovers 2)`]
+}
