@@ -62,3 +62,15 @@ test "an invisible character never settles which of two players is meant" {
   at = each(0..=typed.size)
   expect teams.resolve("{typed[..at]}\u{200b}{typed[at..]}") fails Problem { .. }
 }
+
+test "an initial that two players share is refused, however it's typed and they're listed" {
+  form = each("_ Silva", "Silva _", "Jo _ Silva", "_ _ Silva")
+  first = player(:home, 9, form.replace("_", each("Marco", "M.", "M")))
+  second = player(:away, 9, form.replace("_", each("Manu", "M.", "M")))
+  other = player(:away, 9, form.replace("_", each("Rui", "R.", "R")))
+  for initial in ["M.", "M", "m"] {
+    typed = form.replace("_", initial)
+    expect Teams { ..derby(), players: [first, second] }.resolve(typed) fails Problem { .. }
+    expect Teams { ..derby(), players: [first, other] }.resolve(typed) == first
+  }
+}
