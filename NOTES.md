@@ -32,6 +32,7 @@
 - Only goals can be canceled or changed. A wrong card or substitution is mended in the file.
 - A name isn't narrowed down by who is on the field, by being one player's whole name, or by the
   other name in a substitution. Shirt numbers are required, and are unique within a team.
+- In a mark, a letter beside a longer word is an initial even with no period, as in `M Silva`.
 - Invisible characters in a name are ignored, and so is which kind of apostrophe or hyphen it has.
 - A team in parentheses that fits both teams rules nobody out. That includes `(home)` when the
   away team's name has that word, as Home Farm's does.

@@ -4,13 +4,21 @@ import unicode
 
 pub data Word {
   key: Text,         // The word without its case, accents, apostrophes or a possessive 's.
-  is_initial: Bool,  // It's one letter and a period.
+  is_initial: Bool,  // It's one letter that stands for a word, as a period after it shows.
 }
 
 // A word as it's written, and what stands between it and the next one, with any possessive 's.
 pub data Token { word: Word, text: Text, gap: Text }
 
 pub fn words(text: Str) -> List<Word> { tokens(text).map(token => token.word) }
+
+// A mark holds nothing but a name, so a letter beside a longer word is an initial even with no
+// period.
+pub fn marked_words(text: Str) -> List<Word> {
+  found = words(text)
+  if found.all(word => word.key.char_count() <= 1) { return found }
+  found.map(word => Word { ..word, is_initial: word.key.char_count() == 1 })
+}
 
 // Splits at spaces, hyphens and other punctuation.
 pub fn tokens(text: Str) -> List<Token> {

@@ -60,7 +60,7 @@ pub fn Teams.resolve(self, typed: Str) -> Player {
     every other in @players {
       other == result or match typed.parse_digits(10) {
         some(number) => other.number != number
-        none => not names.could_mean(names.words(typed), other.name.words)
+        none => not names.could_mean(names.marked_words(typed), other.name.words)
       }
     }
   }
@@ -101,7 +101,11 @@ fn Teams.read_reference(self, typed: Str) -> Reference {
 }
 
 fn read_label(text: Str) -> Label {
-  if text.parse_digits(10) is some(number) { :number(number) } else { :name(names.words(text)) }
+  if text.parse_digits(10) is some(number) {
+    :number(number)
+  } else {
+    :name(names.marked_words(text))
+  }
 }
 
 // A word such as "United" may fit both teams, and then rules nobody out. So does "home", if the
