@@ -180,3 +180,8 @@ test "the words A and I aren't the initials on a team sheet" {
   expect flags_on(["starting: 2 A. Park", "10 A Park corner."])
     == [`10' "Park" fits 2 players, and Jin Park (Town 12) was on the bench.`]
 }
+
+test "a name is found before 've or 're" {
+  sentence = each("Ashby and Park've swapped.", "Ashby and Park're up.", "Park'd've scored.")
+  expect flags_on(["10 {sentence}"]) == ["10' Jin Park (Town 12) was on the bench."]
+}
