@@ -128,3 +128,14 @@ fn fits_with(full_name: Str, prose: Str) -> List<(Text, Int)> {
   find(prose, Teams { ..squad(), players: squad().players + [player] })
     .map(mention => (mention.text, mention.players.size))
 }
+
+test "no English contraction, or pair of them, changes whom a name fits" {
+  endings: List<Text> = ["", "'s", "'d", "'ll", "'ve", "'re", "'m", "’VE", "’S"]
+  sample = each(Sample.all)
+  for first in endings {
+    for second in endings {
+      prose = "{sample.prose}{first}{second}"
+      expect (prose, named_in(prose)) == (prose, Text(sample.named))
+    }
+  }
+}
