@@ -43,9 +43,10 @@
 - A substitution is flagged if the player who comes on wasn't an unused substitute, or the one who
   goes off wasn't on the field. It still takes effect, except that nobody who was sent off returns.
 - An unmarked word is taken for a name unless it's in lower case or part of a longer team name. It
-  isn't flagged if the player is in one of the line's own marks. A name is found before `'s`, `'ll`
-  and `'d` too. A lone letter and a period is a name only if it's a whole word of one, as in Jae O.
-  So is a letter with no period: "A corner" names a player who is listed as A Lund, but not A. Lund.
+  isn't flagged if the player is in one of the line's own marks. A name is also found before one or
+  two of `'s`, `'d`, `'ll`, `'ve`, `'re` and `'m`.
+- An unmarked letter by itself is a name only if it's a whole word of one, as in Jae O. So "A corner"
+  names a player who is listed as A Lund, but not as A. Lund.
 - Unmarked words run on into one name past a space or an initial, and past a possessive or other
   punctuation only where the team sheet has it. A name starts in lower case only with a particle
   that the sheet has so, as in de Jong, and ends in lower case only after a hyphen, as in Min-jae.

@@ -185,3 +185,7 @@ test "a name is found before 've or 're" {
   sentence = each("Ashby and Park've swapped.", "Ashby and Park're up.", "Park'd've scored.")
   expect flags_on(["10 {sentence}"]) == ["10' Jin Park (Town 12) was on the bench."]
 }
+
+test "a name isn't found before 't" {
+  expect flags_on(["bench: 16 Emre Can", "10 Can't they score?"]) == []
+}

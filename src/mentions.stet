@@ -3,7 +3,11 @@ import unicode
 import ./names { Token, Word }
 import ./teams { Name, Player, Teams }
 
-const contractions: List<Text> = ["'ll", "'d"]
+// 't isn't among these, since "Can't" and "Won't" aren't about players called Can and Won.
+const contractions: List<Text> = ["'s", "'d", "'ll", "'ve", "'re", "'m"]
+
+// A word is read again for each one that's dropped, so without a limit a long word would be slow.
+const max_contractions = 2
 
 // A name as it was typed, and every player that it fits.
 pub data Mention { text: Text, players: List<Player> }
@@ -12,7 +16,7 @@ pub data Mention { text: Text, players: List<Player> }
 // "Park Rovers" isn't one of a player called Park.
 pub fn find(prose: Str, teams: Teams) -> List<Mention> {
   var tokens = names.tokens(prose)
-  for edit token in tokens { drop_contraction(edit token, teams) }
+  for edit token in tokens { drop_contractions(edit token, teams) }
 
   var mentions = List<Mention>(), at = 0
   while at < tokens.size {
@@ -40,14 +44,16 @@ fn text_of(tokens: [Token]) -> Text {
   tokens[..last].map(token => token.text + token.gap).join("") + tokens[last].text
 }
 
-// Reads "Park'll" as "Park", but leaves a name such as "Sa'd" whole.
-fn drop_contraction(edit token: Token, teams: Teams) {
-  text = token.text
-  ending = contractions.first_where(each => text.last_bytes(each.size).equals_no_case_ascii(each))
-    else return
-  if teams.players.any(player => player.name.words.has(token.word)) { return }
-  stem = text[..text.size - ending.size]
-  token = Token { word: names.words(stem)[0], text: stem, gap: ending + token.gap }
+// Reads "Park'll" or "Park'd've" as "Park", but leaves a name such as "Sa'd" whole.
+fn drop_contractions(edit token: Token, teams: Teams) {
+  for _ in 0..max_contractions {
+    text = token.text
+    ending = contractions.first_where(each => text.last_bytes(each.size).equals_no_case_ascii(each))
+      else return
+    if teams.players.any(player => player.name.words.has(token.word)) { return }
+    stem = names.tokens(text[..text.size - ending.size])[0]
+    token = Token { ..stem, gap: stem.gap + ending + token.gap }
+  }
 }
 
 // A letter and a period look like an initial, but may be a whole name at the end of a sentence.
