@@ -8,6 +8,19 @@
   nothing is printed but the mistakes, since an unknown scorer leaves every later score unknown.
 - **Does a goal count if its scorer wasn't on the field?** Here it's flagged, and counts until a
   correction cancels it.
+- **Should a mark excuse its player in the whole entry, or only in its own sentence?** Here it's the
+  whole entry, so that "{sub: Park for Ashby}. Ashby waves." isn't flagged. But then nor is "{cancel
+  10} is off. Ashby clears.", if the goal was Ashby's and he has since left the field.
+- **Where in its minute does a missed event go?** Here it follows what was already typed for that
+  minute. So a goal by Park at 60 stays flagged after `{add 60 sub: Park for Ashby}`.
+- **Does extra time need breaks of its own?** Here `HT` is always the break after 45 minutes, and
+  `FT` comes after extra time. So "FT It's {score}, and we go to extra time" prints last, with the
+  final score. Such an entry has to be given a time like `90+5` or `105+2`.
+- **Should a letter that ends a sentence count as the next name's initial?** Here it does, since it
+  looks like one: "plan B. Silva shoots" means Bernardo Silva if there is one, and no other Silva is
+  flagged. The alternative is to flag every "B. Silva" when another Silva is off the field.
+- **May a team sheet have notes, or initials for first names?** Here a name is just what's listed.
+  So "(GK)" is printed as part of it, and `{goal: Rui}` means Rui Costa even if there's an R. Silva.
 
 ## Rules that must always hold
 1. Every printed score is the goals so far that still stand, and an own goal counts for the other

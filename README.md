@@ -10,7 +10,8 @@ That prints [examples/derby.out](examples/derby.out). During a match, run it aga
 
 It exits with 0 if it printed the account, even with flags. If the file has mistakes, it lists them
 by line number, prints no account and exits with 1. It exits with 2 if the file can't be read or the
-command line is wrong, and with 3 if the output was lost.
+command line is wrong, and with 3 if the output was lost. A closed pipe, as with `| head`, ends it
+quietly with 141.
 
 ## A match file
 
@@ -45,7 +46,8 @@ wasn't on the field.
                   ! Tom Ashby (Town 4) had been substituted at 60'.
 
 A time is a minute from `0` to `120`, added time such as `45+2` or `90+4`, `HT` or `FT`. The
-apostrophe is optional. `starting:` and `bench:` may be repeated for a long list.
+apostrophe is optional. `HT` follows the first half, and `FT` follows any extra time. `starting:` and
+`bench:` may be repeated for a long list.
 
 | Mark | Means | Prints |
 |-|-|-|
@@ -72,7 +74,7 @@ The proofs hold for any input on which the code returns. Each is about one stage
 
 | Stage | Proved | Only tested |
 |-|-|-|
-| Marked names | A name fits a player exactly when its words are in the player's name, in order, and aren't all initials. A name or number is accepted exactly when it fits one player, on the team that's given if there is one, and then means that player. | Splitting a name into words and a team, ignoring case and accents, putting the player in the mark's event, and refusing the file if there's none |
+| Marked names | A name fits a player exactly when its words are in the player's name, in order, and aren't all initials. A name or number is accepted exactly when it fits one player, on the team that's given if there is one, and then means that player. | Splitting a name into words, initials and a team, ignoring case, accents and invisible characters, putting the player in the mark's event, and refusing the file if there's none |
 | Entries | No entry is accepted that corrects a later time, or has `{score}` between two of its goals. | All the rest of reading the file, including that every line becomes an entry |
 | Corrections | Each entry becomes one line, with its time, prose, `{score}` marks, goals, cards and substitutions in order, and an event that's added at an earlier time gets a line there. Each cancellation or change is made to the goal that it names and no other. They're refused exactly when one doesn't name a single standing goal, or would change nothing. | The words that stand in for a correction or `{text: …}`, whom a correction excuses from flags, a goal's history of changes, and the list of mistakes |
 | Order | The lines are put in match order, none is lost, and those with the same time keep their order. First-half added time comes before half-time and all of the second half. | Reading a time |
@@ -85,4 +87,5 @@ Passing each stage's answer on to the next, the printed text and the exit codes 
 Besides examples, src/model.tests compares the whole account, the summary and the list of mistakes
 with a plain model, on generated matches. Those have several marks and names on a line, corrections
 at any time, names that fit two players, and corrections that have to be refused. test/large.sh runs
-60,000 entries through the built program.
+60,000 entries through the built program. The model's matches all have the same team sheets, so other
+spellings of names are only tried in the tests of names, teams, marks, mentions and flags.
