@@ -80,9 +80,10 @@ pub fn Status.is_out_of_place(self, role: Role, time: MatchTime) -> Bool {
   claim if @presence == :on_field { result == (role == :comes_on) }
   claim if role == :comes_on { result == (@presence != :on_bench) }
 
-  // Only a repeated dismissal excuses any other event for a player who is off the field.
-  claim if role != :comes_on and @presence != :on_field and not result {
-    role == :is_shown(:red) and @is_booked and @presence == :sent_off(time)
+  // For a player who is off the field, any other event is excused exactly if it repeats a
+  // dismissal.
+  claim if role != :comes_on and @presence != :on_field {
+    result != (role == :is_shown(:red) and @is_booked and @presence == :sent_off(time))
   }
 
   match (role, @presence) {
