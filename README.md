@@ -68,6 +68,16 @@ number, and case and accents don't matter. Add the team if that isn't enough: `S
 `9 (home)`. A marked name that fits two players is a mistake. Names without a mark are left as they
 were typed, and are flagged if any player that they fit was off the field.
 
+## Limits
+
+- A mark excuses its player in the whole entry. "{cancel 10} is off. Ashby clears." isn't flagged if
+  the goal was Ashby's, even though he has since left the field.
+- A missed event follows what was already typed for its minute. A goal by Park at 60 stays flagged
+  after `{add 60 sub: Park for Ashby}`, so type that substitution above the goal instead.
+- A letter that ends a sentence can be read as the next name's initial. "plan B. Silva shoots" means
+  Bernardo Silva if there is one, and then no other Silva is flagged.
+- An initial on a sheet doesn't stand for a first name, so `Rui` doesn't fit R. Silva.
+
 ## What's proved and what's tested
 
 The proofs hold for any input on which the code returns. Each is about one stage of the work.
