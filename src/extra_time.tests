@@ -1,0 +1,100 @@
+// Runs matches that go to extra time through the whole report.
+import ./helpers { mistakes_in, printed }
+import ./report
+
+fn play_off(entries: [Str]) -> Text {
+  team_sheets = """
+    home: Town
+    starting: 4 Tom Ashby, 7 Ben Okafor
+    bench: 12 Jin Park
+    away: Rovers
+    starting: 5 Ed Novak, 9 Rui Silva
+    """
+  report.write("{team_sheets}\n{entries.join("\n")}\n")
+}
+
+test "each break in extra time has the score at that point" {
+  entries = [
+    `10 {goal: Okafor} heads in.`,
+    `HT It's {score}.`,
+    `80 {goal: Novak} levels.`,
+    `ET It's {score}, and we go to extra time.`,
+    `100 {goal: Okafor} again.`,
+    `ETHT They change ends at {score}.`,
+    `118 {own goal: Silva} slices it in.`,
+    `FT It ends {score}.`,
+  ]
+  expect play_off(entries) == """
+    Town v Rovers
+
+        10'  1-0  Ben Okafor heads in.
+         HT  1-0  It's 1-0.
+        80'  1-1  Ed Novak levels.
+         ET  1-1  It's 1-1, and we go to extra time.
+       100'  2-1  Ben Okafor again.
+       ETHT  2-1  They change ends at 2-1.
+       118'  3-1  Rui Silva slices it in.
+         FT  3-1  It ends 3-1.
+
+    Summary: Town 3-1 Rovers (half-time 1-0)
+
+    Goals
+        10'  Town    Ben Okafor
+        80'  Rovers  Ed Novak
+       100'  Town    Ben Okafor
+       118'  Town    Rui Silva (own goal)
+
+    """
+}
+
+test "the breaks in extra time may be typed late, in lower case and in a correction" {
+  entries = [
+    `91 Ashby kicks off.`,
+    `et {sub: Park for Ashby} at {score}.`,
+    `106 {goal: Park} scores: {score}.`,
+    `etht It's {score}.`,
+    `FT It ends {score}. We missed {add ETHT yellow: Novak}.`,
+    `105+12 {goal: Silva} scores.`,
+    `90+11 Ashby limps.`,
+  ]
+  expect play_off(entries) == """
+    Town v Rovers
+
+     90+11'  0-0  Ashby limps.
+         ET  0-0  Jin Park for Tom Ashby at 0-0.
+        91'  0-0  Ashby kicks off.
+                  ! Tom Ashby (Town 4) had been substituted at ET.
+    105+12'  0-1  Rui Silva scores.
+       ETHT  0-1  It's 0-1.
+       ETHT  0-1  Yellow card: Ed Novak.
+                  * Added at FT.
+       106'  1-1  Jin Park scores: 1-1.
+         FT  1-1  It ends 1-1. We missed Ed Novak.
+
+    Summary: Town 1-1 Rovers (half-time 0-0)
+
+    Goals
+    105+12'  Rovers  Rui Silva
+       106'  Town    Jin Park
+
+    Cards
+       ETHT  Rovers  Ed Novak (yellow)
+
+    Substitutions
+         ET  Town    Jin Park for Tom Ashby
+
+    Flagged lines: 91'
+
+    """
+}
+
+test "a goal at a break in extra time can be corrected, but not from before the break" {
+  (time, earlier) = each(("ET", "90+9'"), ("ETHT", "105+9'"))
+  expect printed(["{time} \{goal: Ashby} \{goal: Novak}", "110 \{cancel {time}#2}"]) == [
+    "{time}  1-0  Tom Ashby Ed Novak",
+    "* Ed Novak's goal was canceled at 110'.",
+    "110'  1-0  Ed Novak's goal",
+  ]
+  expect mistakes_in(["{time} \{goal: Ashby}", "{earlier} \{cancel {time}}"])
+    == ["8: an entry at {earlier} can't correct {time}, which is later"]
+}
