@@ -98,3 +98,22 @@ test "a goal at a break in extra time can be corrected, but not from before the 
   expect mistakes_in(["{time} \{goal: Ashby}", "{earlier} \{cancel {time}}"])
     == ["8: an entry at {earlier} can't correct {time}, which is later"]
 }
+
+test "with a goal at every time, each break counts those up to and including it, and no others" {
+  var times = List<Text>()
+  periods = [(0, 45, "HT"), (46, 90, "ET"), (91, 105, "ETHT"), (106, 120, "FT")]
+  for (first, last, ending) in periods {
+    for minute in first..=last { times.push("{minute}'") }
+    for added in [1, 2, 16, 46, Int.max_value()] { times.push("{last}+{added}'") }
+    times.push(ending)
+  }
+
+  var expected = List<Text>()
+  for at, time in times { expected.push("{time}  {at + 1}-0  Ben Okafor, {at + 1}-0") }
+
+  var typed: List<Text> = ["HT"]
+  typed += times.filter(time => time is not "HT" | "FT").reversed()
+  typed.push("FT")
+  entries = typed.map(time => Text("{time} \{goal: Okafor}, \{score}"))
+  expect printed(entries.map(text => text[..])) == expected
+}

@@ -4,14 +4,20 @@ import random { Rng }
 import ./helpers { mistakes_in, report_on }
 
 // These are in match order.
-table When    | text: Str {
-  early       | "9'"
-  added       | "45+2'"
-  added_later | "45+10'"
-  half_time   | "HT"
-  second_half | "46'"
-  late        | "90+2'"
-  full_time   | "FT"
+table When        | text: Str {
+  early           | "9'"
+  added           | "45+2'"
+  added_later     | "45+10'"
+  half_time       | "HT"
+  second_half     | "46'"
+  late            | "90+2'"
+  extra_time      | "ET"
+  extra_early     | "91'"
+  extra_added     | "105+3'"
+  extra_half_time | "ETHT"
+  extra_restart   | "106'"
+  extra_late      | "120+1'"
+  full_time       | "FT"
 }
 
 table Who | full_name: Str | typed: Str   | number: Int | is_home: Bool | starts: Bool {
