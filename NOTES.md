@@ -1,17 +1,15 @@
 # Notes
 
 ## Open questions
-- **Does extra time need breaks of its own?** Here `HT` is always the break after 45 minutes, and
-  `FT` comes after extra time. So "FT It's {score}, and we go to extra time" prints last, with the
-  final score. Such an entry has to be given a time like `90+5` or `105+2`.
 - **May a team sheet have notes?** Here a name is just what's listed, so "(GK)" is printed as part
   of it.
 
 ## Rules that must always hold
 1. Every printed score is the goals so far that still stand, and an own goal counts for the other
-   side.
-2. The commentary is in match order, with first-half added time before the second half, and no
-   entry is lost.
+   side. The score at any break is the standing goals up to and including that break, and none after
+   it.
+2. The commentary is in match order, and no entry is lost. Each period's added time sorts before the
+   break that ends it, and that break before the next period.
 3. A name that fits two players is never guessed.
 4. A correction changes the goal that it names and no other, and is never silently ignored.
 5. A sentence that involves a player who wasn't on the field at the time is flagged.

@@ -45,9 +45,17 @@ wasn't on the field.
         68'  1-1  Ashby clears.
                   ! Tom Ashby (Town 4) had been substituted at 60'.
 
-A time is a minute from `0` to `120`, added time such as `45+2` or `90+4`, `HT` or `FT`. The
-apostrophe is optional. `HT` follows the first half, and `FT` follows any extra time. `starting:` and
-`bench:` may be repeated for a long list.
+`starting:` and `bench:` may be repeated for a long list.
+
+A time is a minute from `0` to `120`, added time such as `45+2` or `90+4`, or a break. The apostrophe
+is optional. A break may be in upper or lower case, and none is required.
+
+| Break | Is | Comes after |
+|-|-|-|
+| `HT` | half-time, whose score the summary gives | 45 and all its added time |
+| `ET` | the break before extra time | 90 and all its added time |
+| `ETHT` | half-time in extra time | 105 and all its added time |
+| `FT` | the end of the whole match | everything, including any extra time |
 
 | Mark | Means | Prints |
 |-|-|-|

@@ -1,10 +1,15 @@
-// The match clock, as reporters write it: 12', 45+2', HT or FT.
+// The match clock, as reporters write it: 12', 45+2', HT, ET, ETHT or FT.
 import ./mistakes { Problem }
 
 pub type Minute = Int where 0 <= it <= 120  // Extra time ends with the 120th minute.
 pub type AddedMinutes = Int where it >= 0
 
-pub type MatchTime = play(minute: Minute, added: AddedMinutes) | half_time | full_time
+pub type MatchTime =
+  | play(minute: Minute, added: AddedMinutes)
+  | half_time
+  | before_extra_time
+  | extra_half_time
+  | full_time
 
 // The minutes that end a period, which are the only ones that can have added time.
 const period_ends = [45, 90, 105, 120]
@@ -18,6 +23,8 @@ pub fn read(text: Str) -> MatchTime {
 // The apostrophe is optional, and may also stand before the plus sign, as in 45'+2'.
 fn parse(text: Str) -> MatchTime? {
   if text.equals_no_case_ascii("HT") { return :half_time }
+  if text.equals_no_case_ascii("ET") { return :before_extra_time }
+  if text.equals_no_case_ascii("ETHT") { return :extra_half_time }
   if text.equals_no_case_ascii("FT") { return :full_time }
 
   (minute_text, added_text) = text.cut('+')
@@ -38,6 +45,8 @@ pub MatchTime is Shown {
       :play(minute, 0) => "{minute}'"
       :play(minute, added) => "{minute}+{added}'"
       :half_time => "HT"
+      :before_extra_time => "ET"
+      :extra_half_time => "ETHT"
       :full_time => "FT"
     }
   }
@@ -46,12 +55,14 @@ pub MatchTime is Shown {
 // Pads the time to the width of 120+10', so that what follows it lines up.
 pub fn MatchTime.in_margin(self) -> Text { "{self}".pad_start(7) }
 
-// Orders by the stage of the match, then by the minute, and only then by added time.
+// A break has the last minute of the period that it ends, and follows all of that minute's play.
 pub fn MatchTime.sort_key(self) -> (Int, Int, Int) {
   match self {
-    :play(minute, added) => (if minute <= 45 { 0 } else { 2 }, minute, added)
-    :half_time => (1, 0, 0)
-    :full_time => (3, 0, 0)
+    :play(minute, added) => (minute, 0, added)
+    :half_time => (45, 1, 0)
+    :before_extra_time => (90, 1, 0)
+    :extra_half_time => (105, 1, 0)
+    :full_time => (120, 1, 0)
   }
 }
 

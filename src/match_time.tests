@@ -6,6 +6,8 @@ test "reads the ways that reporters write a time" {
   expect parse("105+1") == :play(105, 1)
   expect parse("120+3") == :play(120, 3)
   expect parse(each("HT", "ht")) == :half_time
+  expect parse(each("ET", "et")) == :before_extra_time
+  expect parse(each("ETHT", "etht")) == :extra_half_time
   expect parse("FT") == :full_time
 }
 
@@ -16,7 +18,8 @@ test "refuses a time that no match has" {
 
 test "times are in match order, and print as they're written" {
   texts: List<Text> = [
-    "0'", "9'", "45'", "45+2'", "45+10'", "HT", "46'", "90+7'", "91'", "120+1'", "FT",
+    "0'", "9'", "45'", "45+2'", "45+10'", "HT", "46'", "90+7'", "ET", "91'", "105+3'", "ETHT",
+    "106'", "120+1'", "FT",
   ]
   times = texts.filter_map(text => parse(text))
   expect times.map(time => "{time}") == texts
