@@ -95,8 +95,8 @@ The proofs hold for any input on which the code returns. Each is about one stage
 | Marked names | A name fits a player exactly when its words are in the player's name, in order, and aren't all initials. A name or number is accepted exactly when it fits one player, on the team that's given if there is one, and then means that player. | Splitting a name into words, initials and a team, ignoring case, accents and invisible characters, putting the player in the mark's event, and refusing the file if there's none |
 | Entries | No entry is accepted that corrects a later time, or has `{score}` between two of its goals. | All the rest of reading the file, including that every line becomes an entry |
 | Corrections | Each entry becomes one line, with its time, prose, `{score}` marks, goals, cards and substitutions in order, and an event that's added at an earlier time gets a line there. Each cancellation or change is made to the goal that it names and no other. They're refused exactly when one doesn't name a single standing goal, or would change nothing. | The words that stand in for a correction or `{text: …}`, whom a correction excuses from flags, a goal's history of changes, and the list of mistakes |
-| Order | The lines are put in match order, none is lost, and those with the same time keep their order. First-half added time comes before half-time and all of the second half. | Reading a time |
-| Scores | A line's score is the goals that still stand on it and above it, with own goals counted for the other side, and it never goes down. The result counts all the lines. The half-time score counts those up to and including HT, and is given exactly when there's a line at HT or later. | Printing each score on its own line |
+| Order | The lines are put in match order, none is lost, and those with the same time keep their order. Each period, with all its added time, comes before the break that ends it, and that break before every later period. | Reading a time |
+| Scores | A line's score is the goals that still stand on it and above it, with own goals counted for the other side, and it never goes down. The last line at a break has the standing goals up to and including that break, and none after it. The result counts all the lines. The half-time score counts those up to and including HT, and is given exactly when there's a line at HT or later. | Printing each score on its own line |
 | Flags | A line is flagged exactly when one of its events has a player who was out of place, or an unmarked name that was found in it fits a player who was off the field and isn't in its marks. Out of place means off the field, or for a player who comes on, not an unused substitute. The one exception is a red card for a booked player in the minute of their dismissal, which is excused. Players are followed through every substitution and card, and nobody who is sent off returns. | Finding the unmarked names in a sentence, and which players the flags name |
 | Summary | Each event has one row, in match order, in the right section and with its time and team. Each team has as many rows of goals as the result gives it. Each line that has a flag is among the flagged lines once. | The names and notes in the rows, and the sections' titles |
 

@@ -26,6 +26,21 @@ pub fn Account.latest_score(self) -> Score {
   @score_before(@lines.size)
 }
 
+// The last line at a break, or at any other time, has the goals up to and including that time.
+pub proof fn score_stops_at_its_time(account: Account, at: Size, time: MatchTime) {
+  require account.lines.find_last_where(line => line.time == time) == at
+  claim scoring.is_score_of(
+    account.scores[at],
+    account.lines.filter(line => not time.is_before(line.time)),
+  )
+
+  lines = account.lines
+  prove lines.filter(line => not time.is_before(line.time)) == lines[..at + 1] by {
+    filter_all(lines[..at + 1], line => not time.is_before(line.time))
+    filter_none(lines[at + 1..], line => not time.is_before(line.time))
+  }
+}
+
 spec fn is_in_first_half(time: MatchTime) -> Bool { time is :play(minute, _) and minute <= 45 }
 
 spec fn counts_at_half_time(line: Line) -> Bool {

@@ -94,3 +94,21 @@ pub proof fn different_times_never_tie(first: MatchTime, second: MatchTime) {
 pub proof fn half_time_is_between_the_halves(minute: Minute, added: AddedMinutes) {
   claim MatchTime.play(minute, added).is_before(:half_time) == (minute <= 45)
 }
+
+// The break that ends the period which this minute is in.
+spec fn break_after(minute: Minute) -> MatchTime {
+  match minute {
+    0..=45 => :half_time
+    46..=90 => :before_extra_time
+    91..=105 => :extra_half_time
+    else => :full_time
+  }
+}
+
+// However long it runs, a period comes before its break, and that before every later period.
+pub proof fn each_break_is_between_its_periods(first: MatchTime, second: MatchTime) {
+  claim if first is :play(minute, _) { first.is_before(break_after(minute)) }
+  claim if first is :play(minute, _) and second is :play(later, _) and later > minute {
+    break_after(minute).is_before(second) == (break_after(later) != break_after(minute))
+  }
+}
