@@ -1,5 +1,6 @@
 // Runs matches that go to extra time through the whole report.
-import ./helpers { mistakes_in, printed }
+import ./helpers { early_full_time, late_half_time, mistakes_in, printed }
+import ./mistakes { Mistake }
 import ./report
 
 fn play_off(entries: [Str]) -> Text {
@@ -116,4 +117,49 @@ test "with a goal at every time, each break counts those up to and including it,
   typed.push("FT")
   entries = typed.map(time => Text("{time} \{goal: Okafor}, \{score}"))
   expect printed(entries.map(text => text[..])) == expected
+}
+
+fn mistakes_in_play_off(entries: [Str]) -> List<Mistake> {
+  _ = play_off(entries) catch refusal { return refusal.mistakes }
+  []
+}
+
+test "FT for the break before extra time is a mistake" {
+  entries = [
+    `10 {goal: Okafor} heads in.`,
+    `80 {goal: Novak} levels.`,
+    `FT It's {score}, and we go to extra time.`,
+    `100 {goal: Okafor} again.`,
+    `FT It ends {score}.`,
+  ]
+  expect mistakes_in_play_off(entries) == [Mistake { line_number: 8, message: early_full_time }]
+}
+
+test "HT for half-time in extra time is a mistake" {
+  entries = [`HT It's {score}.`, `100 {goal: Okafor} heads in.`, `HT They change ends at {score}.`]
+  expect mistakes_in_play_off(entries) == [Mistake { line_number: 8, message: late_half_time }]
+}
+
+test "a time inside a mark doesn't put its entry in extra time" {
+  entries = [
+    `10 {goal: Okafor} heads in.`,
+    `FT It ends {score}, after a goal by {add 93 goal: Novak}.`,
+    `HT It's {score}.`,
+  ]
+  expect play_off(entries) == """
+    Town v Rovers
+
+        10'  1-0  Ben Okafor heads in.
+         HT  1-0  It's 1-0.
+        93'  1-1  Goal: Ed Novak.
+                  * Added at FT.
+         FT  1-1  It ends 1-1, after a goal by Ed Novak.
+
+    Summary: Town 1-1 Rovers (half-time 1-0)
+
+    Goals
+        10'  Town    Ben Okafor
+        93'  Rovers  Ed Novak
+
+    """
 }

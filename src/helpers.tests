@@ -11,6 +11,14 @@ pub const team_sheets = """
   bench: 15 Sean O'Neil
   """
 
+pub const early_full_time: Text =
+  "FT is the end of the whole match, but an entry in extra time follows: "
+    + "write ET for the break before extra time, and stoppage time like 90+3"
+
+pub const late_half_time: Text =
+  "HT is the break after 45 minutes, but this follows an entry in extra time: "
+    + "write ETHT, or move the entry up if it's a late one for the first break"
+
 pub fn report_on(entries: [Str]) -> Text { report.write("{team_sheets}\n{entries.join("\n")}") }
 
 // The lines of commentary that are printed for these entries, without their indentation.
