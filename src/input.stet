@@ -29,9 +29,28 @@ const other_line_endings: List<Text> = [
   "\u{2029}",
 ]
 
+spec fn belongs_to_extra_time(time: MatchTime) -> Bool {
+  time is :before_extra_time | :extra_half_time | :play(91..=120, _)
+}
+
+// Whether the order of typing shows that this FT or HT may stand for a break in extra time.
+spec fn is_misplaced_break(entries: [Entry], at: Int) -> Bool {
+  entry = entries.get(at) else return false
+  has_begun = any earlier in entries[..at] { belongs_to_extra_time(earlier.time) }
+  match entry.time {
+    :full_time => not has_begun and any other in entries { belongs_to_extra_time(other.time) }
+    :half_time => has_begun
+    else => false
+  }
+}
+
 // Each stage carries on after a mistake, so that a refusal lists all that it found. The later
 // stages don't run then, since their mistakes might only follow from those.
 pub fn read(input: [u8]) -> MatchFile {
+  claim if succeeds {
+    every at in 0..result.entries.size { not is_misplaced_break(result.entries, at) }
+  }
+
   lines = decode(input)
   sheets_end = lines.find_where(line => sheets.split_heading(line.text) is none) else lines.size
   teams = read_teams(lines, sheets_end)

@@ -1,7 +1,7 @@
 // Compares all that's printed for generated matches with a slow, plain model, which calls none of
 // the code.
 import random { Rng }
-import ./helpers { mistakes_in, report_on }
+import ./helpers { early_full_time, late_half_time, mistakes_in, report_on }
 
 // These are in match order.
 table When        | text: Str {
@@ -19,6 +19,8 @@ table When        | text: Str {
   extra_late      | "120+1'"
   full_time       | "FT"
 }
+
+fn When.is_in_extra_time(self) -> Bool { Int(self) >= Int(When.extra_time) and self != :full_time }
 
 table Who | full_name: Str | typed: Str   | number: Int | is_home: Bool | starts: Bool {
   ashby   | "Tom Ashby"    | "ashby"      | 4           | true          | true
@@ -177,6 +179,17 @@ fn Model.report(edit self, row: Int, deed: Deed) {
 fn check_is_past(when: When, now: When) {
   if Int(when) > Int(now) {
     fail Refused.unreadable("an entry at {now.text} can't correct {when.text}, which is later")
+  }
+}
+
+// `times` has each entry's own time, in the order of their typing.
+fn break_mistake(times: [When], at: Int) -> Text? {
+  has_begun = times[..at].any(when => when.is_in_extra_time())
+  is_to_come = times[at..].any(when => when.is_in_extra_time())
+  match times[at] {
+    :full_time if is_to_come and not has_begun => early_full_time
+    :half_time if has_begun => late_half_time
+    else => none
   }
 }
 
@@ -388,12 +401,20 @@ fn any_phrase(edit rng: Rng, model: Model) -> Phrase {
 // A file with mistakes, and what has to be said of them.
 data Faulty { entries: List<Text> = [], mistakes: List<Text> = [] }
 
-// One match is typed three times: with only the phrases that the model accepts, with those that
-// can't be applied too, and with those that can't be read too.
-fn check_match(edit rng: Rng, size: Int) {
-  var model = Model {}, valid = List<Text>(), inapplicable = Faulty {}, unreadable = Faulty {}
-  for _ in 0..size {
-    when = pick(edit rng, When.all)
+// One match is typed four times: with only what the model accepts, with the phrases that can't be
+// applied too, with the misplaced breaks too, and with the phrases that can't be read too.
+fn check_match(edit rng: Rng, choices: [When], size: Int) {
+  times = List.filled_by(size, _ => pick(edit rng, choices))
+  var model = Model {}, valid = List<Text>()
+  var inapplicable = Faulty {}, misplaced = Faulty {}, unreadable = Faulty {}
+  for at, when in times {
+    if break_mistake(times, at) is some(message) {
+      misplaced.expect_next(message)
+      misplaced.entries.push(entry(when, [:score]))
+      unreadable.entries.push(entry(when, [:score]))
+      continue
+    }
+
     row = model.rows.size
     model.rows.push(Row { when })
     var accepted = List<Phrase>(), readable = List<Phrase>()
@@ -420,14 +441,16 @@ fn check_match(edit rng: Rng, size: Int) {
 
     valid.push(entry(when, accepted))
     inapplicable.entries.push(entry(when, readable))
+    misplaced.entries.push(entry(when, readable))
     unreadable.entries.push(entry(when, readable))
   }
 
   expect report_on(valid.map(text => text[..])) == model.printed()
 
-  // Corrections are only tried once every entry has been read.
-  if unreadable.mistakes.is_empty() { unreadable.mistakes = inapplicable.mistakes }
-  for file in [inapplicable, unreadable] {
+  // The breaks are only looked at once every entry has been read, and the corrections after that.
+  if misplaced.mistakes.is_empty() { misplaced.mistakes = inapplicable.mistakes }
+  if unreadable.mistakes.is_empty() { unreadable.mistakes = misplaced.mistakes }
+  for file in [inapplicable, misplaced, unreadable] {
     expect mistakes_in(file.entries.map(text => text[..])) == file.mistakes
   }
 }
@@ -438,5 +461,9 @@ fn Faulty.expect_next(edit self, message: Str) { @mistakes.push("{@entries.size 
 // The short matches come first, so that a failure is shown on a short one if it can be.
 test "the account, the summary and the mistakes match the model" (seed: u64) {
   var rng = random.new(seed)
-  for size in [0, 1, 2, 3, 5, 8, 13, 21, 40] { check_match(edit rng, size) }
+  without_extra_time = When.all.filter(when => not when.is_in_extra_time())
+  for size in [0, 1, 2, 3, 5, 8, 13, 21, 40] {
+    check_match(edit rng, without_extra_time, size)
+    check_match(edit rng, When.all, size)
+  }
 }
