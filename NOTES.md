@@ -53,7 +53,7 @@
   punctuation only where the team sheet has it. A name starts in lower case only with a particle
   that the sheet has so, as in de Jong, and ends in lower case only after a hyphen, as in Min-jae.
 - The summary gives the half-time score once there's an entry at HT or later.
-- Mistakes are listed a stage at a time: the encoding, the team sheets, the entries, and then the
-  corrections. Only the first is given for a line that can't be read.
+- Mistakes are listed a stage at a time: the encoding, the team sheets, the entries, any misplaced
+  `FT` or `HT`, and then the corrections. Only the first is given for a line that can't be read.
 - A line ends at LF, CR LF, a lone CR, or any other line or page break that Unicode has.
 - Braces are only for marks. Runs of whitespace become one space, and control characters print as �.

@@ -69,7 +69,7 @@ is optional. A break may be in upper or lower case, and none is required.
 | `{text: Victoria Park}` | these words aren't a player's name | Victoria Park |
 
 If a minute has several goals, `12#2` is the second one that was typed. An entry that was missed
-altogether can simply be typed late, with its own time.
+altogether can simply be typed late, with its own time, within the first of the limits below.
 
 A player is named by any words of their name (`Okafor`, `Marco Silva`, `M. Silva`) or by a shirt
 number, and case and accents don't matter. Add the team if that isn't enough: `Silva (Rovers)`,
@@ -78,6 +78,12 @@ were typed, and are flagged if any player that they fit was off the field.
 
 ## Limits
 
+- An entry is in extra time if its own time is `ET` or later, and isn't `FT`. A time inside a mark
+  doesn't count. If there's such an entry, these are mistakes, at the `FT` or `HT` entry's line:
+  - An `FT` entry that's typed before the first of them. Write `ET` for that break, and write
+    stoppage time like `90+3`, since a plain `93` is in extra time.
+  - An `HT` entry that's typed after one of them. Write `ETHT`, or move the entry up if it's a late
+    one for the first break.
 - A mark excuses its player in the whole entry. "{cancel 10} is off. Ashby clears." isn't flagged if
   the goal was Ashby's, even though he has since left the field.
 - A missed event follows what was already typed for its minute. A goal by Park at 60 stays flagged
@@ -93,7 +99,7 @@ The proofs hold for any input on which the code returns. Each is about one stage
 | Stage | Proved | Only tested |
 |-|-|-|
 | Marked names | A name fits a player exactly when its words are in the player's name, in order, and aren't all initials. A name or number is accepted exactly when it fits one player, on the team that's given if there is one, and then means that player. | Splitting a name into words, initials and a team, ignoring case, accents and invisible characters, putting the player in the mark's event, and refusing the file if there's none |
-| Entries | No entry is accepted that corrects a later time, or has `{score}` between two of its goals. | All the rest of reading the file, including that every line becomes an entry |
+| Entries | No entry is accepted that corrects a later time, or has `{score}` between two of its goals. An `FT` or `HT` entry is found to be misplaced exactly when it breaks the limit above, and no file with one is accepted. | All the rest of reading the file, including that every line becomes an entry, and the mistakes' messages |
 | Corrections | Each entry becomes one line, with its time, prose, `{score}` marks, goals, cards and substitutions in order, and an event that's added at an earlier time gets a line there. Each cancellation or change is made to the goal that it names and no other. They're refused exactly when one doesn't name a single standing goal, or would change nothing. | The words that stand in for a correction or `{text: …}`, whom a correction excuses from flags, a goal's history of changes, and the list of mistakes |
 | Order | The lines are put in match order, none is lost, and those with the same time keep their order. Each period, with all its added time, comes before the break that ends it, and that break before every later period. | Reading a time |
 | Scores | A line's score is the goals that still stand on it and above it, with own goals counted for the other side, and it never goes down. The last line at a break has the standing goals up to and including that break, and none after it. The result counts all the lines. The half-time score counts those up to and including HT, and is given exactly when there's a line at HT or later. | Printing each score on its own line |

@@ -54,7 +54,9 @@ pub fn read(input: [u8]) -> MatchFile {
   lines = decode(input)
   sheets_end = lines.find_where(line => sheets.split_heading(line.text) is none) else lines.size
   teams = read_teams(lines, sheets_end)
-  MatchFile { teams, entries: read_entries(lines[sheets_end..], teams) }
+  entries = read_entries(lines[sheets_end..], teams)
+  refuse_any(misplaced_breaks(entries))
+  MatchFile { teams, entries }
 }
 
 // Leaves out blank lines and comments, and turns each run of whitespace into one space.
@@ -112,4 +114,32 @@ fn read_entry(line: SourceLine, teams: Teams) -> Entry {
   time = match_time.read(first_word)
   text = rest else fail Problem { message: "the entry has a time but no commentary" }
   Entry { line_number: line.number, time, pieces: marks.read(text, teams, time) }
+}
+
+// An FT or HT that's typed for a break in extra time would sort elsewhere, with the wrong score.
+fn misplaced_breaks(entries: [Entry]) -> List<Mistake> {
+  claim result.map(mistake => mistake.line_number)
+    == range_list(0, entries.size)
+      .filter(at => is_misplaced_break(entries, at))
+      .map(at => entries[at].line_number)
+
+  extra_time = entries.find_where(entry => entry.time.is_in_extra_time()) else return []
+  var found = List<Mistake>()
+  for at, entry in entries {
+    message = match entry.time {
+      :full_time if at < extra_time => {
+        "FT is the end of the whole match, but an entry in extra time follows: "
+          + "write ET for the break before extra time, and stoppage time like 90+3"
+      }
+      :half_time if at > extra_time => {
+        "HT is the break after 45 minutes, but this follows an entry in extra time: "
+          + "write ETHT, or move the entry up if it's a late one for the first break"
+      }
+      else => continue
+    }
+
+    found.push(Mistake { line_number: entry.line_number, message })
+  }
+
+  found
 }

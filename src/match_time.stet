@@ -68,6 +68,10 @@ pub fn MatchTime.sort_key(self) -> (Int, Int, Int) {
 
 pub fn MatchTime.is_before(self, other: MatchTime) -> Bool { @sort_key() < other.sort_key() }
 
+pub fn MatchTime.is_in_extra_time(self) -> Bool {
+  not @is_before(:before_extra_time) and self != :full_time
+}
+
 // However long it runs, first-half added time comes before the break and all of the second half.
 pub proof fn first_half_added_time_comes_first(added: AddedMinutes, later: MatchTime) {
   claim if later is :play(minute, _) and minute > 45 {
