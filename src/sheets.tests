@@ -1,3 +1,4 @@
+import random { Rng }
 import ./mistakes { Mistake }
 import ./report
 
@@ -63,4 +64,63 @@ test "a player with a number and notes but no name is a mistake" {
     """
   message = "expected a shirt number and a name, but found \"{player}\""
   expect mistakes_in(file) == [Mistake { line_number: 2, message }]
+}
+
+// Each _ is a place for notes.
+const sheets_with_gaps = """
+  home: Town (W)
+  starting: 4 Tom Ashby_, 7 Ben (Benny) Okafor_, 9 Marco Silva Jr._, 3 Jae O\u{200b}_
+  bench: 12 Jin Park_, 14 Luuk de Jong_, 13 김 민수_
+  away: Park Rovers
+  starting: 5 Ed Novak_, 8 Pelé_, 9 R. Silva_,
+  bench: 15 Sean O'Neil_
+  """
+
+const commentary = """
+  3 \{goal: Benny} beats the GK, who is on Loan from Park Rovers.
+  9 \{own goal: Pele} \{yellow: 3} \{red: Silva (Rovers)}
+  HT \{sub: Park for Ashby}
+  50 Ashby, Silva, de Jong, Novak, 민수 and O'Neil hear plan C.
+  60 \{change 3 to goal: Marco} \{cancel 9} \{add 30 goal: Novak}
+  """
+
+fn pick(edit rng: Rng, choices: [Str]) -> Text { choices[rng.below(choices.size)] }
+
+// Up to three notes, which may hold names, numbers and other notes.
+fn any_notes(edit rng: Rng, depth: Int) -> Text {
+  words = [
+    "GK",
+    "c",
+    "",
+    " on loan ",
+    "Novak",
+    "Park Rovers",
+    "21",
+    "age: 19",
+    "Capitão",
+    "\{red: 5}",
+  ]
+  gaps = ["", " ", "\t", "\u{a0}", "\u{200b}", " \u{200e} "]
+  var notes = pick(edit rng, ["", " ", "  ", "\u{a0}"])
+  for _ in 0..rng.below(4) {
+    inner = if depth > 0 { any_notes(edit rng, depth - 1) } else { "" }
+    notes.add("({pick(edit rng, words)}{inner})")
+    notes.add(pick(edit rng, gaps))
+  }
+
+  notes
+}
+
+test "adding notes to the team sheets never changes the account or its mistakes" (seed: u64) {
+  var rng = random.new(seed), noted = ""
+  for c in sheets_with_gaps.chars {
+    if c == '_' { noted.add(any_notes(edit rng, depth: rng.below(3))) } else { noted.push_char(c) }
+  }
+
+  plain = sheets_with_gaps.replace("_", "")
+  expect report.write("{noted}\n{commentary}") == report.write("{plain}\n{commentary}")
+
+  refused = "1 \{red: GK}\n2 \{red: Ashby c}\n3 \{red: Ashby (c)}\n4 \{red: Silva}"
+  expect mistakes_in("{plain}\n{refused}").size == 4
+  expect mistakes_in("{noted}\n{refused}") == mistakes_in("{plain}\n{refused}")
 }
