@@ -1,8 +1,7 @@
 # Notes
 
 ## Open questions
-- **May a team sheet have notes?** Here a name is just what's listed, so "(GK)" is printed as part
-  of it.
+None.
 
 ## Rules that must always hold
 1. Every printed score is the goals so far that still stand, and an own goal counts for the other
@@ -14,6 +13,7 @@
 4. A correction changes the goal that it names and no other, and is never silently ignored.
 5. A sentence that involves a player who wasn't on the field at the time is flagged.
 6. The summary agrees with the commentary.
+7. Adding notes in parentheses after the players' names on a team sheet never changes the account.
 
 ## Other rules
 - Entries with the same time stay in the order of their typing, and their events happen in that
@@ -32,6 +32,8 @@
 - An initial on a sheet doesn't stand for a first name, so `Rui` doesn't fit R. Silva.
 - A name isn't narrowed down by who is on the field, by being one player's whole name, or by the
   other name in a substitution. Shirt numbers are required, and are unique within a team.
+- A note on a sheet may have parentheses of its own. Those that don't pair up, or that are followed
+  by anything visible but more notes, are part of the name.
 - In a mark, a letter beside a longer word is an initial even with no period, as in `M Silva`.
 - Invisible characters in a name are ignored, and so is which kind of apostrophe or hyphen it has.
 - A team in parentheses that fits both teams rules nobody out. That includes `(home)` when the

@@ -45,7 +45,10 @@ wasn't on the field.
         68'  1-1  Ashby clears.
                   ! Tom Ashby (Town 4) had been substituted at 60'.
 
-`starting:` and `bench:` may be repeated for a long list.
+`starting:` and `bench:` may be repeated for a long list. Notes in parentheses at the end of a
+player's name, as in `1 Alan Frost (GK) (c)`, are no part of it: they're never printed, and no name
+fits them. A player with notes but no name is a mistake. A comma always ends a player, so a note
+can't have one. A team's name keeps its parentheses.
 
 A time is a minute from `0` to `120`, added time such as `45+2` or `90+4`, or a break. The apostrophe
 is optional. A break may be in upper or lower case, and none is required.
@@ -99,7 +102,7 @@ The proofs hold for any input on which the code returns. Each is about one stage
 | Stage | Proved | Only tested |
 |-|-|-|
 | Marked names | A name fits a player exactly when its words are in the player's name, in order, and aren't all initials. A name or number is accepted exactly when it fits one player, on the team that's given if there is one, and then means that player. | Splitting a name into words, initials and a team, ignoring case, accents and invisible characters, putting the player in the mark's event, and refusing the file if there's none |
-| Entries | No entry is accepted that corrects a later time, or has `{score}` between two of its goals. An `FT` or `HT` entry is found to be misplaced exactly when it breaks the limit above, and no file with one is accepted. | All the rest of reading the file, including that every line becomes an entry, and the mistakes' messages |
+| Entries | No entry is accepted that corrects a later time, or has `{score}` between two of its goals. An `FT` or `HT` entry is found to be misplaced exactly when it breaks the limit above, and no file with one is accepted. | All the rest of reading the file, including that every line becomes an entry, that a team sheet's notes change nothing, and the mistakes' messages |
 | Corrections | Each entry becomes one line, with its time, prose, `{score}` marks, goals, cards and substitutions in order, and an event that's added at an earlier time gets a line there. Each cancellation or change is made to the goal that it names and no other. They're refused exactly when one doesn't name a single standing goal, or would change nothing. | The words that stand in for a correction or `{text: …}`, whom a correction excuses from flags, a goal's history of changes, and the list of mistakes |
 | Order | The lines are put in match order, none is lost, and those with the same time keep their order. Each period, with all its added time, comes before the break that ends it, and that break before every later period. | Reading a time |
 | Scores | A line's score is the goals that still stand on it and above it, with own goals counted for the other side, and it never goes down. The last line at a break has the standing goals up to and including that break, and none after it. The result counts all the lines. The half-time score counts those up to and including HT, and is given exactly when there's a line at HT or later. | Printing each score on its own line |
@@ -112,4 +115,4 @@ Besides examples, src/model.tests compares the whole account, the summary and th
 with a plain model, on generated matches. Those have several marks and names on a line, corrections
 at any time, names that fit two players, and corrections that have to be refused. test/large.sh runs
 60,000 entries through the built program. The model's matches all have the same team sheets, so other
-spellings of names are only tried in the tests of names, teams, marks, mentions and flags.
+spellings of names are only tried in the tests of sheets, names, teams, marks, mentions and flags.

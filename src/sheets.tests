@@ -66,6 +66,20 @@ test "a player with a number and notes but no name is a mistake" {
   expect mistakes_in(file) == [Mistake { line_number: 2, message }]
 }
 
+test "parentheses that don't end a name, or don't pair up, are part of it" {
+  name = each("Ben (Benny) Okafor", "(GK) Alan Frost", "Alan Frost (GK", "Alan Frost GK)")
+  expect without_notes("{name}{each("", " (c)")}") == name
+}
+
+test "a comma ends a player even in a note, and a note doesn't stand in for one" {
+  (list, found) = each(
+    ("1 Alan Frost (GK, c)", "c)"),
+    ("1 Alan Frost (GK) 4 Tom Ashby (c)", "1 Alan Frost (GK) 4 Tom Ashby (c)"),
+  )
+  message = "expected a shirt number and a name, but found \"{found}\""
+  expect mistakes_in("home: Town\nstarting: {list}") == [Mistake { line_number: 2, message }]
+}
+
 // Each _ is a place for notes.
 const sheets_with_gaps = """
   home: Town (W)
