@@ -36,6 +36,7 @@ pub proof fn score_stops_at_its_time(account: Account, at: Size, time: MatchTime
 
   lines = account.lines
   prove lines.filter(line => not time.is_before(line.time)) == lines[..at + 1] by {
+    // The lines are in match order, so all of them count as far as this one, and none after it.
     filter_all(lines[..at + 1], line => not time.is_before(line.time))
     filter_none(lines[at + 1..], line => not time.is_before(line.time))
   }

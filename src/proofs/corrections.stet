@@ -105,14 +105,8 @@ proof fn adding_a_part(
   }
 
   editing_a_line(before, after, line, time)
-  prove after[..line] == before[..line]
   if before[line].time == time { no_goals(before[line + 1..], time) }
   prove every index, place in places { holds_goal(after, place, time, index) } by {
-    prove holds_goal(before, place, time, index)
-    prove if place.line == line {
-      after[line].parts[..place.part] == before[line].parts[..place.part]
-    }
-
     keeps_goal(before, after, line, place, time, index)
   }
 }
@@ -165,17 +159,6 @@ proof fn editing_keeps_the_places(
   replacing_a_part(parts, edited.part, part)
   prove goals_on(after[edited.line], time).size == goals_on(before[edited.line], time).size
   prove every index, place in places { holds_goal(after, place, time, index) } by {
-    prove holds_goal(before, place, time, index)
-    if place.line == edited.line {
-      if edited.part < place.part {
-        replacing_a_part(parts[..place.part], edited.part, part)
-        prove after[edited.line].parts[..place.part]
-          == parts[..place.part].with_item_at(edited.part, part)
-      } else {
-        prove after[edited.line].parts[..place.part] == parts[..place.part]
-      }
-    }
-
     keeps_goal(before, after, edited.line, place, time, index)
   }
 }
