@@ -19,6 +19,7 @@ None.
 - Entries with the same time stay in the order of their typing, and their events happen in that
   order. A line that `{add …}` makes takes its place by when the correction was typed, so a missed
   event follows what was already typed for its minute.
+- If a break has several lines, each counts the goals so far, and the last has the break's score.
 - Only minutes 45, 90, 105 and 120 have added time. A plain `47` is in the second half, and a plain
   `93` is in extra time. A shootout has no marks.
 - `{score}` between two goals of one entry is a mistake, since a line has one score.

@@ -113,6 +113,7 @@ Passing each stage's answer on to the next, the printed text and the exit codes 
 
 Besides examples, src/model.tests compares the whole account, the summary and the list of mistakes
 with a plain model, on generated matches. Those have several marks and names on a line, corrections
-at any time, names that fit two players, and corrections that have to be refused. test/large.sh runs
-60,000 entries through the built program. The model's matches all have the same team sheets, so other
-spellings of names are only tried in the tests of sheets, names, teams, marks, mentions and flags.
+at any time, names that fit two players, and breaks and corrections that have to be refused.
+test/large.sh runs 60,000 entries through the built program. The model's matches all have the same
+team sheets, so notes and other spellings of names are only tried in the tests of sheets, names,
+teams, marks, mentions and flags.
