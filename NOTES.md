@@ -10,10 +10,13 @@ None.
 2. The commentary is in match order, and no entry is lost. Each period's added time sorts before the
    break that ends it, and that break before the next period.
 3. A name that fits two players is never guessed.
-4. A correction changes the goal that it names and no other, and is never silently ignored.
+4. A correction changes the event that it names and no other, and is never silently ignored.
 5. A sentence that involves a player who wasn't on the field at the time is flagged.
 6. The summary agrees with the commentary.
 7. Adding notes in parentheses after the players' names on a team sheet never changes the account.
+8. At every line, who is on the field and who is booked are as if the standing cards and
+   substitutions had been typed right at first, and the canceled ones never.
+9. Canceling or changing a card or substitution never changes a score.
 
 ## Other rules
 - Entries with the same time stay in the order of their typing, and their events happen in that
@@ -23,18 +26,27 @@ None.
 - Only minutes 45, 90, 105 and 120 have added time. A plain `47` is in the second half, and a plain
   `93` is in extra time. A shootout has no marks.
 - `{score}` between two goals of one entry is a mistake, since a line has one score.
-- Corrections apply in the order of their typing. One can only name a goal that's typed before it,
+- Corrections apply in the order of their typing. One can only name an event that's typed before it,
   and a time that isn't later than its own entry's.
-- A canceled goal counts on no line, not even those before its cancellation.
-- It's a mistake to correct a canceled goal, or to change a goal to what it already is. A canceled
-  goal keeps its `#` number, and `{add …}` restores it as a new goal.
-- Only goals can be canceled or changed. A wrong card or substitution is mended in the file.
+- A correction holds from the event's own time, even on lines before the correcting entry, so flags
+  can appear as well as go. A changed event keeps its kind, its time and its place.
+- It's a mistake to correct a canceled event, or to change an event to what it already is. A canceled
+  event keeps its `#` number, and `{add …}` restores it as a new event.
+- It's a mistake to leave out the number if the time has several events of that kind, even if only
+  one still stands. The message lists each as it now is, with its number and any cancellation.
+- A canceled event's own line is still checked for flags, as if the event were about to happen. Its
+  mark still excuses its players there, but a later event on that line finds them unmoved.
+- A correcting entry excuses both the old and the new players of the event that it names.
+- A line's notes are in the order of its events, and each event's in the order of their typing.
+- Second yellows follow from the standing cards as they now are.
+- The summary lists canceled cards and substitutions as they last were, in sections of their own. A
+  canceled card says just `(yellow)` or `(red)`.
 - A marked name that fits two players refuses the file, so nothing is printed but the mistakes.
 - An initial on a sheet doesn't stand for a first name, so `Rui` doesn't fit R. Silva.
 - A name isn't narrowed down by who is on the field, by being one player's whole name, or by the
   other name in a substitution. Shirt numbers are required, and are unique within a team.
-- A note on a sheet may have parentheses of its own. Those that don't pair up, or that are followed
-  by anything visible but more notes, are part of the name.
+- A note on a sheet may have parentheses of its own. Those that are followed by anything visible
+  but more notes are part of the name. A player whose parentheses don't pair up is a mistake.
 - In a mark, a letter beside a longer word is an initial even with no period, as in `M Silva`.
 - Invisible characters in a name are ignored, and so is which kind of apostrophe or hyphen it has.
 - A team in parentheses that fits both teams rules nobody out. That includes `(home)` when the
