@@ -48,7 +48,8 @@ wasn't on the field.
 `starting:` and `bench:` may be repeated for a long list. Notes in parentheses at the end of a
 player's name, as in `1 Alan Frost (GK) (c)`, are no part of it: they're never printed, and no name
 fits them. A player with notes but no name is a mistake. A comma always ends a player, so a note
-can't have one. A team's name keeps its parentheses.
+can't have one, and a player whose parentheses don't pair up is a mistake. A team's name keeps its
+parentheses.
 
 A time is a minute from `0` to `120`, added time such as `45+2` or `90+4`, or a break. The apostrophe
 is optional. A break may be in upper or lower case, and none is required.

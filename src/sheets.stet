@@ -66,6 +66,13 @@ fn Sheets.add_players(edit self, list: Str, is_starter: Bool) {
 }
 
 fn read_player(item: Str, side: Side, is_starter: Bool) -> Player {
+  // The list was split at its commas, so one inside a note leaves the note open.
+  if not parentheses_pair_up(item) {
+    fail Problem {
+      message: "the parentheses in \"{item}\" don't pair up, and a note can't have a comma",
+    }
+  }
+
   (digits, rest) = item.cut(' ')
   name = Name(without_notes(rest else ""))
   if digits.parse_digits(10) is some(number) and is_one_name(name) {
@@ -73,6 +80,17 @@ fn read_player(item: Str, side: Side, is_starter: Bool) -> Player {
   }
 
   fail Problem { message: "expected a shirt number and a name, but found \"{item}\"" }
+}
+
+fn parentheses_pair_up(text: Str) -> Bool {
+  var depth = 0
+  for byte in text.bytes {
+    if byte == '(' { depth += 1 }
+    if byte == ')' { depth -= 1 }
+    if depth < 0 { return false }
+  }
+
+  depth == 0
 }
 
 // Leaves out the notes in parentheses at the end, as in "Alan Frost (GK) (c)".

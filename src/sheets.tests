@@ -66,17 +66,43 @@ test "a player with a number and notes but no name is a mistake" {
   expect mistakes_in(file) == [Mistake { line_number: 2, message }]
 }
 
-test "parentheses that don't end a name, or don't pair up, are part of it" {
-  name = each("Ben (Benny) Okafor", "(GK) Alan Frost", "Alan Frost (GK", "Alan Frost GK)")
+test "parentheses that don't end a name are part of it" {
+  name = each("Ben (Benny) Okafor", "(GK) Alan Frost", "Tom Ashby (c).")
   expect without_notes("{name}{each("", " (c)")}") == name
 }
 
-test "a comma ends a player even in a note, and a note doesn't stand in for one" {
-  (list, found) = each(
-    ("1 Alan Frost (GK, c)", "c)"),
-    ("1 Alan Frost (GK) 4 Tom Ashby (c)", "1 Alan Frost (GK) 4 Tom Ashby (c)"),
-  )
-  message = "expected a shirt number and a name, but found \"{found}\""
+fn unpaired(player: Str) -> Mistake {
+  message = "the parentheses in \"{player}\" don't pair up, and a note can't have a comma"
+  Mistake { line_number: 2, message }
+}
+
+test "a note with a comma isn't read as two players" {
+  file = """
+    home: Town
+    starting: 4 Tom Ashby (c, 50 caps), 7 Ben Okafor
+    away: Rovers
+    starting: 5 Ed Novak
+    10 \{goal: Ashby} heads in.
+
+    """
+  expect mistakes_in(file) == [unpaired("4 Tom Ashby (c")]
+  expect mistakes_in("home: Town\nstarting: 1 Alan Frost (GK, c)") == [unpaired("1 Alan Frost (GK")]
+}
+
+test "a player whose parentheses don't pair up is a mistake" {
+  name = each("Alan Frost (GK", "Alan Frost GK)", "Alan )Al( Frost", "Alan Frost ((GK)", "(GK")
+  player = "1 {name}{each("", " (c)")}"
+  expect mistakes_in("home: Town\n{each("starting", "bench")}: 4 Tom Ashby (c), {player}")
+    == [unpaired(player)]
+}
+
+test "a team's parentheses needn't pair up" {
+  expect mistakes_in("home: Town (W\naway: Rovers (W, U21)") == []
+}
+
+test "a note doesn't stand in for a comma" {
+  list = "1 Alan Frost (GK) 4 Tom Ashby (c)"
+  message = "expected a shirt number and a name, but found \"{list}\""
   expect mistakes_in("home: Town\nstarting: {list}") == [Mistake { line_number: 2, message }]
 }
 
