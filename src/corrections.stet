@@ -1,7 +1,7 @@
 // Applies the corrections, in the order in which they were typed.
 part proofs/corrections
 
-import ./events { Change, Credit, Goal }
+import ./events { Action, Change, Credit, Event }
 import ./input { Entry }
 import ./lines { Line, Part }
 import ./marks { Correction, GoalReference }
@@ -106,7 +106,7 @@ fn Draft.add_part(edit self, index: Size, take part: Part) {
   }
 
   edit line = @lines[index]
-  if part is :event(:goal(_)) {
+  if part is :event(Event { action: :goal(_), .. }) {
     @goals_by_time.get_or_insert(line.time, []).push(Place { line: index, part: line.parts.size })
   }
 
@@ -138,17 +138,17 @@ fn Draft.correct(edit self, line: Size, correction: Correction) {
   now = @lines[line].time
   match correction {
     :cancel(reference) => {
-      credit = @cancel(reference, now)
-      @add_words(line, "{credit}", [credit.scorer])
+      action = @cancel(reference, now)
+      @add_words(line, "{action}", action.players())
     }
     :change(reference, credit) => {
-      former_scorer = @change(reference, credit, now)
-      @add_words(line, credit.scorer.name.text, [former_scorer, credit.scorer])
+      former = @change(reference, credit, now)
+      @add_words(line, credit.scorer.name.text, former.players() + [credit.scorer])
     }
-    :add(time, event) => {
+    :add(time, action) => {
       added = @start_line(Line { time, parts: [], added_at: now })
-      @add_part(added, :event(event))
-      @add_words(line, event.player_names(), event.players())
+      @add_part(added, :event(Event { action }))
+      @add_words(line, action.player_names(), action.players())
     }
   }
 }
@@ -166,8 +166,8 @@ fn Draft.add_words(edit self, line: Size, words: Str, players: [Player]) {
   proof parts_were_kept(before, self, line)
 }
 
-// Returns whose goal it was.
-fn Draft.cancel(edit self, reference: GoalReference, now: MatchTime) -> Credit {
+// Returns what was canceled.
+fn Draft.cancel(edit self, reference: GoalReference, now: MatchTime) -> Action {
   proved require @is_indexed()
   claim is_outcome(old self, self, :cancel(reference), now, succeeds)
   claim @outline() == (old self).outline()
@@ -175,25 +175,26 @@ fn Draft.cancel(edit self, reference: GoalReference, now: MatchTime) -> Credit {
   place = @standing_goal(reference)
   edit goal = @goal_at(place)
   goal.canceled_at = now
-  credit = goal.credit
+  action = goal.action
   proof goal_was_edited(old self, self, place, reference)
-  credit
+  action
 }
 
-// Returns the former scorer.
-fn Draft.change(edit self, reference: GoalReference, credit: Credit, now: MatchTime) -> Player {
+// Returns what it was before.
+fn Draft.change(edit self, reference: GoalReference, credit: Credit, now: MatchTime) -> Action {
   proved require @is_indexed()
   claim is_outcome(old self, self, :change(reference, credit), now, succeeds)
   claim @outline() == (old self).outline()
 
   place = @standing_goal(reference)
   edit goal = @goal_at(place)
-  if goal.credit == credit { fail Problem { message: "that's already {credit}" } }
-  former_scorer = goal.credit.scorer
-  goal.changes.push(Change { time: now, from: goal.credit, to: credit })
-  goal.credit = credit
+  action = Action.goal(credit)
+  if goal.action == action { fail Problem { message: "that's already {action}" } }
+  former = goal.action
+  goal.changes.push(Change { time: now, from: former, to: action })
+  goal.action = action
   proof goal_was_edited(old self, self, place, reference)
-  former_scorer
+  former
 }
 
 fn Draft.standing_goal(self, reference: GoalReference) -> Place {
@@ -218,9 +219,8 @@ fn Draft.standing_goal(self, reference: GoalReference) -> Place {
   place
 }
 
-fn Draft.goal_at(self, place: Place) -> edit Goal {
-  :event(:goal(goal)) =
-    edit @lines[place.line].parts[place.part] else panic("a goal keeps its place")
+fn Draft.goal_at(self, place: Place) -> edit Event {
+  :event(goal) = edit @lines[place.line].parts[place.part] else panic("a goal keeps its place")
   goal
 }
 

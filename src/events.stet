@@ -6,32 +6,36 @@ pub type Card = yellow | red
 
 pub data Credit { scorer: Player, is_own_goal: Bool }
 
-pub Credit is Shown {
+pub type Action = goal(Credit) | card(Card, Player) | substitution(on: Player, off: Player)
+
+pub data Change { time: MatchTime, from: Action, to: Action }
+
+// `action` is what happened, as the corrections so far have left it.
+pub data Event { action: Action, changes: List<Change> = [], canceled_at: MatchTime? = none }
+
+pub Action is Shown {
   fn text(self) -> Text {
-    "{@scorer.name.text}'s {if @is_own_goal { "own goal" } else { "goal" }}"
+    if self is :substitution(_, _) { return @player_names() }
+    "{@player_names()}'s {@label().lower_ascii()}"
   }
 }
 
-pub data Change { time: MatchTime, from: Credit, to: Credit }
-
-pub data Goal { credit: Credit, changes: List<Change> = [], canceled_at: MatchTime? = none }
-
-pub type Event = goal(Goal) | card(Card, Player) | substitution(on: Player, off: Player)
-
-pub fn Event.players(self) -> List<Player> {
+pub fn Action.players(self) -> List<Player> {
   match self {
-    :goal(goal) => [goal.credit.scorer]
+    :goal(credit) => [credit.scorer]
     :card(_, player) => [player]
     :substitution(on, off) => [on, off]
   }
 }
 
-// What's printed in place of the event's mark. For a substitution, that's "Park for Ashby".
-pub fn Event.player_names(self) -> Text { @players().map(player => player.name.text).join(" for ") }
+// What's printed in place of the action's mark. For a substitution, that's "Park for Ashby".
+pub fn Action.player_names(self) -> Text {
+  @players().map(player => player.name.text).join(" for ")
+}
 
-pub fn Event.label(self) -> Str {
+pub fn Action.label(self) -> Str {
   match self {
-    :goal(goal) => if goal.credit.is_own_goal { "Own goal" } else { "Goal" }
+    :goal(credit) => if credit.is_own_goal { "Own goal" } else { "Goal" }
     :card(:yellow, _) => "Yellow card"
     :card(:red, _) => "Red card"
     :substitution(_, _) => "Substitution"

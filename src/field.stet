@@ -12,11 +12,11 @@ pub data Status { presence: Presence, is_booked: Bool = false }
 pub type Role = scores | is_shown(Card) | comes_on | goes_off
 
 pub spec fn roles_in(part: Part) -> [(Player, Role)] {
-  match part {
-    :event(:goal(goal)) => [(goal.credit.scorer, :scores)]
-    :event(:card(card, player)) => [(player, :is_shown(card))]
-    :event(:substitution(on, off)) => [(on, :comes_on), (off, :goes_off)]
-    :prose(_) | :verbatim(_) | :score => []
+  :event(event) = part else return []
+  match event.action {
+    :goal(credit) => [(credit.scorer, :scores)]
+    :card(card, player) => [(player, :is_shown(card))]
+    :substitution(on, off) => [(on, :comes_on), (off, :goes_off)]
   }
 }
 
@@ -29,8 +29,8 @@ pub fn roles(line: Line) -> List<(Player, Role)> {
   var found = List<(Player, Role)>()
   for part in line.parts {
     :event(event) = part else continue
-    match event {
-      :goal(goal) => found.push((goal.credit.scorer, :scores))
+    match event.action {
+      :goal(credit) => found.push((credit.scorer, :scores))
       :card(card, player) => found.push((player, :is_shown(card)))
       :substitution(on, off) => found += [(on, :comes_on), (off, :goes_off)]
     }

@@ -1,5 +1,5 @@
 // Reads the marks in braces inside an entry's sentences, such as {goal: Silva}.
-import ./events { Credit, Event, Goal }
+import ./events { Action, Credit, Event }
 import ./lines { Part }
 import ./match_time { MatchTime }
 import ./mistakes { Problem }
@@ -7,7 +7,7 @@ import ./teams { Teams }
 
 pub type Piece = part(Part) | correction(Correction)
 
-pub type Correction = cancel(GoalReference) | change(GoalReference, Credit) | add(MatchTime, Event)
+pub type Correction = cancel(GoalReference) | change(GoalReference, Credit) | add(MatchTime, Action)
 
 // The number counts the goals that were reported in that minute, in the order of their typing.
 pub data GoalReference { time: MatchTime, number: GoalNumber? }
@@ -28,7 +28,7 @@ pub spec fn looks_back(piece: Piece, now: MatchTime) -> Bool {
 }
 
 spec fn has_no_goal(pieces: [Piece]) -> Bool {
-  every piece in pieces { piece is not :part(:event(:goal(_))) }
+  every piece in pieces { piece is not :part(:event(Event { action: :goal(_), .. })) }
 }
 
 // `now` is the time of the entry that the text is in.
@@ -54,10 +54,12 @@ pub fn read(text: Str, teams: Teams, now: MatchTime) -> List<Piece> {
 
 // A line has one score, which counts all of its goals, so it would be wrong in such a place.
 fn has_score_between_goals(pieces: [Piece]) -> Bool {
-  first = pieces.find_where(piece => piece is :part(:event(:goal(_)))) else return false
-  last = pieces.find_last_where(piece => piece is :part(:event(:goal(_)))) else return false
+  first = pieces.find_where(piece => is_goal(piece)) else return false
+  last = pieces.find_last_where(piece => is_goal(piece)) else return false
   pieces[first..last].any(piece => piece is :part(:score))
 }
+
+fn is_goal(piece: Piece) -> Bool { piece is :part(:event(event)) and event.action is :goal(_) }
 
 fn split_at_marks(text: Str, teams: Teams, now: MatchTime) -> List<Piece> {
   claim if succeeds {
@@ -97,23 +99,23 @@ fn read_mark(mark: Str, teams: Teams, now: MatchTime) -> Piece? {
       :correction(:change(read_goal_reference(goal, now), credit))
     }
     (["add", time_text, ..], some(who)) => {
-      event = try read_event(keywords[2..], who, teams)
+      action = try read_action(keywords[2..], who, teams)
       time = read_past_time(time_text, now)
 
       // What happened at the entry's own time belongs on its line, and counts in its score.
-      if time == now { :part(:event(event)) } else { :correction(:add(time, event)) }
+      if time == now { :part(:event(Event { action })) } else { :correction(:add(time, action)) }
     }
-    (_, some(who)) => :part(:event(try read_event(keywords, who, teams)))
+    (_, some(who)) => :part(:event(Event { action: try read_action(keywords, who, teams) }))
     else => none
   }
 }
 
-fn read_event(keywords: [Str], who: Str, teams: Teams) -> Event? {
+fn read_action(keywords: [Str], who: Str, teams: Teams) -> Action? {
   match keywords {
     ["yellow"] => :card(:yellow, teams.resolve(who))
     ["red"] => :card(:red, teams.resolve(who))
     ["sub"] => read_substitution(who, teams)
-    else => :goal(Goal { credit: try read_credit(keywords, who, teams) })
+    else => :goal(try read_credit(keywords, who, teams))
   }
 }
 
@@ -126,7 +128,7 @@ fn read_credit(keywords: [Str], who: Str, teams: Teams) -> Credit? {
 }
 
 // Each name has to be clear by itself, and isn't narrowed down by the other player's team.
-fn read_substitution(who: Str, teams: Teams) -> Event {
+fn read_substitution(who: Str, teams: Teams) -> Action {
   (on_name, some(off_name)) = who.cut_text(" for ")
     else fail Problem { message: "a substitution is written \{sub: PLAYER ON for PLAYER OFF}" }
 

@@ -1,5 +1,6 @@
 // Which lines the entries have to become, for the claims in corrections.stet. An outline has what
 // no correction may alter, so it leaves out who scored a goal and whether it stands.
+import ./events { Event }
 import ./input { Entry }
 import ./lines { Line, Part }
 import ./marks { Piece }
@@ -10,7 +11,7 @@ pub spec data Outline { time: MatchTime, added_at: MatchTime?, shapes: List<Shap
 
 pub spec fn shape_of(part: Part) -> Shape {
   match part {
-    :event(:goal(_)) => :goal
+    :event(Event { action: :goal(_), .. }) => :goal
     :verbatim(_) => :verbatim
     else => :exactly(part)
   }
@@ -33,8 +34,8 @@ pub spec fn shape_for(piece: Piece) -> Shape {
 
 // The line that a piece adds, if it adds one.
 pub spec fn added_by(piece: Piece, now: MatchTime) -> [Outline] {
-  :correction(:add(time, event)) = piece else return []
-  [Outline { time, added_at: now, shapes: [shape_of(:event(event))] }]
+  :correction(:add(time, action)) = piece else return []
+  [Outline { time, added_at: now, shapes: [shape_of(:event(Event { action }))] }]
 }
 
 // An entry becomes a line with all of its pieces, and then a line for each event that it adds.

@@ -1,6 +1,6 @@
 // What the corrections have to do to the goals, for the claims in corrections.stet. It follows the
 // goals of one time through the entries, in the order of their typing.
-import ./events { Credit }
+import ./events { Credit, Event }
 import ./input { Entry }
 import ./lines { Line, Part }
 import ./marks { Correction, GoalReference, Piece }
@@ -11,8 +11,8 @@ pub data Ruling { credit: Credit, canceled_at: MatchTime? }
 
 // The part's goal, if it is one.
 pub spec fn goal_in(part: Part) -> [Ruling] {
-  :event(:goal(goal)) = part else return []
-  [Ruling { credit: goal.credit, canceled_at: goal.canceled_at }]
+  :event(Event { action: :goal(credit), canceled_at, .. }) = part else return []
+  [Ruling { credit, canceled_at }]
 }
 
 pub spec fn goals_in(parts: [Part]) -> [Ruling] { parts.flat_map(part => goal_in(part)) }
@@ -42,7 +42,7 @@ pub spec fn after_piece(
 ) -> [Ruling]? {
   match piece {
     :part(part) if now == time => goals + goal_in(part)
-    :correction(:add(when, event)) if when == time => goals + goal_in(:event(event))
+    :correction(:add(when, action)) if when == time => goals + goal_in(:event(Event { action }))
     :correction(:cancel(reference)) if reference.time == time => {
       at = try named(goals, reference)
       goals.with_item_at(at, Ruling { credit: goals[at].credit, canceled_at: now })

@@ -51,14 +51,14 @@ fn line_text(line: Line, score: Score) -> Text {
     return line.parts.map(part => part_text(part, score)).join("")
   }
 
-  line.events().map(event => "{event.label()}: {event.player_names()}.").join("")
+  line.events().map(event => "{event.action.label()}: {event.action.player_names()}.").join("")
 }
 
 fn part_text(part: Part, score: Score) -> Text {
   match part {
     :prose(text) | :verbatim(text) => text
     :score => "{score}"
-    :event(event) => event.player_names()
+    :event(event) => event.action.player_names()
   }
 }
 
@@ -66,12 +66,11 @@ fn correction_notes(line: Line) -> List<Text> {
   var notes = List<Text>()
   if line.added_at is some(time) { notes.push("Added at {time}.") }
   for event in line.events() {
-    :goal(goal) = event else continue
-    for change in goal.changes {
+    for change in event.changes {
       notes.push("Changed at {change.time} from {change.from} to {change.to}.")
     }
 
-    if goal.canceled_at is some(time) { notes.push("{goal.credit} was canceled at {time}.") }
+    if event.canceled_at is some(time) { notes.push("{event.action} was canceled at {time}.") }
   }
 
   notes

@@ -1,5 +1,5 @@
 // The score at each line of the commentary.
-import ./events { Credit, Goal }
+import ./events { Credit, Event }
 import ./lines { Line, Part }
 import ./teams { Side }
 
@@ -11,7 +11,7 @@ pub Score is Shown {
 
 // A goal that stands is a side's if its own player scored it, or if an opponent scored an own goal.
 spec fn is_goal_for(part: Part, side: Side) -> Bool {
-  part is :event(:goal(Goal { credit, canceled_at: none, .. }))
+  part is :event(Event { action: :goal(credit), canceled_at: none, .. })
     and if credit.is_own_goal { credit.scorer.side != side } else { credit.scorer.side == side }
 }
 
@@ -58,9 +58,8 @@ fn Score.after(self, parts: [Part]) -> Score {
 
   var score = self
   for part in parts {
-    :event(:goal(goal)) = part else continue
-    if goal.canceled_at is not none { continue }
-    match credited_side(goal.credit) {
+    :event(Event { action: :goal(credit), canceled_at: none, .. }) = part else continue
+    match credited_side(credit) {
       :home => score.home += 1
       :away => score.away += 1
     }

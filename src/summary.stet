@@ -1,7 +1,7 @@
 // The match summary that follows the commentary.
 import unicode
 import ./account { Account }
-import ./events { Card, Goal }
+import ./events { Card, Credit }
 import ./lines { Line, Part }
 import ./match_time { MatchTime }
 import ./scoring
@@ -43,11 +43,11 @@ spec type Section = goals | canceled_goals | cards | substitutions
 // The section and the team that a part of a line has to be listed under.
 spec fn heading_for(part: Part) -> (Section, Side)? {
   :event(event) = part else return none
-  match event {
-    :goal(goal) => {
-      is_for_home = (goal.credit.scorer.side == :home) != goal.credit.is_own_goal
+  match event.action {
+    :goal(credit) => {
+      is_for_home = (credit.scorer.side == :home) != credit.is_own_goal
       side: Side = if is_for_home { :home } else { :away }
-      (if goal.canceled_at is none { :goals } else { :canceled_goals }, side)
+      (if event.canceled_at is none { :goals } else { :canceled_goals }, side)
     }
     :card(_, player) => (:cards, player.side)
     :substitution(on, _) => (:substitutions, on.side)
@@ -119,21 +119,26 @@ fn Sections.add_line(edit self, line: Line) {
     }
 
     :event(event) = part else continue
-    match event {
-      :goal(goal) => @add_goal(line.time, goal)
+    stands = event.canceled_at is none
+    match event.action {
+      :goal(credit) => @add_goal(line.time, credit, stands)
       :card(card, player) => @add_card(line.time, card, player)
       :substitution(on, _) => {
-        @substitutions.push(Row { time: line.time, side: on.side, text: event.player_names() })
+        @substitutions.push(Row {
+          time: line.time,
+          side: on.side,
+          text: event.action.player_names(),
+        })
       }
     }
   }
 }
 
-fn Sections.add_goal(edit self, time: MatchTime, goal: Goal) {
-  suffix = if goal.credit.is_own_goal { " (own goal)" } else { "" }
-  text = goal.credit.scorer.name.text + suffix
-  row = Row { time, side: scoring.credited_side(goal.credit), text }
-  if goal.canceled_at is none { @goals.push(row) } else { @canceled_goals.push(row) }
+fn Sections.add_goal(edit self, time: MatchTime, credit: Credit, stands: Bool) {
+  suffix = if credit.is_own_goal { " (own goal)" } else { "" }
+  text = credit.scorer.name.text + suffix
+  row = Row { time, side: scoring.credited_side(credit), text }
+  if stands { @goals.push(row) } else { @canceled_goals.push(row) }
 }
 
 fn Sections.add_card(edit self, time: MatchTime, card: Card, player: Player) {

@@ -13,7 +13,7 @@ spec fn holds_goal(lines: [Line], place: Place, time: MatchTime, index: Int) -> 
   place.line < lines.size
     and lines[place.line].time == time
     and place.part < lines[place.line].parts.size
-    and lines[place.line].parts[place.part] is :event(:goal(_))
+    and lines[place.line].parts[place.part] is :event(Event { action: :goal(_), .. })
     and rank(lines, place, time) == index
 }
 
@@ -65,7 +65,7 @@ proof fn keeps_goal(
 
   require if line == place.line {
     place.part < after[line].parts.size
-      and after[line].parts[place.part] is :event(:goal(_))
+      and after[line].parts[place.part] is :event(Event { action: :goal(_), .. })
       and goals_in(after[line].parts[..place.part]).size
         == goals_in(before[line].parts[..place.part]).size
   }
@@ -136,8 +136,8 @@ spec fn differ_in_goal(before: [Line], after: [Line], place: Place) -> Bool {
   differ_at(before, after, place.line)
     and place.part < before[place.line].parts.size
     and after[place.line].parts.size == before[place.line].parts.size
-    and before[place.line].parts[place.part] is :event(:goal(_))
-    and after[place.line].parts[place.part] is :event(:goal(_))
+    and before[place.line].parts[place.part] is :event(Event { action: :goal(_), .. })
+    and after[place.line].parts[place.part] is :event(Event { action: :goal(_), .. })
     and after[place.line].parts
       == before[place.line].parts.with_item_at(place.part, after[place.line].parts[place.part])
 }
@@ -236,7 +236,7 @@ proof fn part_was_added(before: Draft, after: Draft, line: Int, part: Part) {
   require every time: MatchTime {
     after.places_at(time)
       == before.places_at(time)
-        + if time == before.lines[line].time and part is :event(:goal(_)) {
+        + if time == before.lines[line].time and part is :event(Event { action: :goal(_), .. }) {
           [Place { line, part: before.lines[line].parts.size }]
         } else {
           []
