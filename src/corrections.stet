@@ -1,15 +1,16 @@
 // Applies the corrections, in the order in which they were typed.
 part proofs/corrections
 
-import ./events { Action, Change, Credit, Event }
+import ./events { Action, Change, Event, Kind, Series }
 import ./input { Entry }
 import ./lines { Line, Part }
-import ./marks { Correction, GoalReference }
+import ./marks { Correction, Reference }
 import ./match_time { MatchTime }
 import ./mistakes { Mistake, Problem, refuse_any }
 import ./outlines { Outline, Shape }
 import ./replay {
-  after_entries, after_piece, after_pieces, goal_in, goals_at, goals_in, goals_on, named,
+  after_entries, after_piece, after_pieces, event_in, events_of, events_in, events_on, is_of_kind,
+  named,
 }
 import ./teams { Player }
 
@@ -17,34 +18,34 @@ data Place { line: Size, part: Size }
 
 data Draft {
   lines: List<Line> = [],
-  goals_by_time: Map<MatchTime, List<Place>> = Map(),  // Canceled goals keep their places here.
+  places: Map<Series, List<Place>> = Map(),  // Canceled events keep their places here.
 }
 
 // Returns the lines in the order in which they were typed.
 pub fn apply(entries: [Entry]) -> List<Line> {
-  // No entry is lost or repeated, and nor are its words, cards, substitutions or missed events.
+  // No entry is lost or repeated, and nor are its words or events, including the missed ones.
   claim if succeeds { outlines.of_lines(result) == outlines.for_entries(entries) }
 
-  // Every correction is made to the goal that it names, and the file is refused only if one can't
+  // Every correction is made to the event that it names, and the file is refused only if one can't
   // be.
   claim if succeeds {
-    every time: MatchTime { after_entries(entries, time) == goals_at(result, time) }
+    every series: Series { after_entries(entries, series) == events_of(result, series) }
   }
 
   claim if fails {
-    any time: MatchTime { after_entries(entries, time) is none }
+    any series: Series { after_entries(entries, series) is none }
   }
 
   var draft = Draft {}, found = List<Mistake>()
 
-  // Once a mistake is found, this is the time that the first refused correction names.
-  spec var refused: MatchTime = :full_time
+  // Once a mistake is found, this is the series that the first refused correction names.
+  spec var refused = Series { kind: :goal, time: :full_time }
   for done, entry in entries {
     invariant draft.is_indexed()
     invariant if found.is_empty() { draft.outline() == outlines.for_entries(entries[..done]) }
     invariant if found.is_empty() {
-      every time: MatchTime {
-        after_entries(entries[..done], time) == goals_at(draft.lines, time)
+      every series: Series {
+        after_entries(entries[..done], series) == events_of(draft.lines, series)
       }
     } else {
       after_entries(entries[..done], refused) is none
@@ -60,8 +61,8 @@ pub fn apply(entries: [Entry]) -> List<Line> {
       }
 
       invariant if found.is_empty() {
-        every time: MatchTime {
-          partway(entries, done, at, time) == goals_at(draft.lines, time)
+        every series: Series {
+          partway(entries, done, at, series) == events_of(draft.lines, series)
         }
       } else {
         partway(entries, done, at, refused) is none
@@ -72,7 +73,7 @@ pub fn apply(entries: [Entry]) -> List<Line> {
       match piece {
         :part(part) => draft.add_part(line, part)
         :correction(correction) => draft.correct(line, correction) catch problem {
-          spec refused = if found.is_empty() { correction.time() } else { refused }
+          spec refused = if found.is_empty() { correction.series() } else { refused }
           found.push(problem.at(entry.line_number))
         }
       }
@@ -88,7 +89,7 @@ pub fn apply(entries: [Entry]) -> List<Line> {
 fn Draft.start_line(edit self, take line: Line) -> Size {
   proved require @is_indexed() and line.parts.is_empty()
   claim @is_indexed() and result == (old @lines).size and @lines == old @lines + [old line]
-  claim every time: MatchTime { goals_at(@lines, time) == goals_at(old @lines, time) }
+  claim every series: Series { events_of(@lines, series) == events_of(old @lines, series) }
 
   index = @lines.size
   @lines.push(line)
@@ -99,15 +100,16 @@ fn Draft.add_part(edit self, index: Size, take part: Part) {
   proved require @is_indexed() and is_latest(@lines, index)
   claim @is_indexed() and differ_at(old @lines, @lines, index)
   claim @outline() == with_shape((old self).outline(), index, outlines.shape_of(old part))
-  claim every time: MatchTime {
-    goals_at(@lines, time)
-      == goals_at(old @lines, time)
-        + if time == @lines[index].time { goal_in(old part) } else { [] }
+  claim every series: Series {
+    events_of(@lines, series)
+      == events_of(old @lines, series)
+        + if series.time == @lines[index].time { event_in(old part, series.kind) } else { [] }
   }
 
   edit line = @lines[index]
-  if part is :event(Event { action: :goal(_), .. }) {
-    @goals_by_time.get_or_insert(line.time, []).push(Place { line: index, part: line.parts.size })
+  if part is :event(event) {
+    series = Series { kind: event.action.kind(), time: line.time }
+    @places.get_or_insert(series, []).push(Place { line: index, part: line.parts.size })
   }
 
   line.parts.push(part)
@@ -126,24 +128,24 @@ fn Draft.correct(edit self, line: Size, correction: Correction) {
   }
 
   claim if succeeds {
-    every time: MatchTime {
-      (old self).corrected(line, correction, time) == goals_at(@lines, time)
+    every series: Series {
+      (old self).corrected(line, correction, series) == events_of(@lines, series)
     }
   }
 
   claim if fails {
-    (old self).corrected(line, correction, correction.time()) is none
+    (old self).corrected(line, correction, correction.series()) is none
   }
 
   now = @lines[line].time
   match correction {
-    :cancel(reference) => {
-      action = @cancel(reference, now)
+    :cancel(kind, reference) => {
+      action = @cancel(kind, reference, now)
       @add_words(line, "{action}", action.players())
     }
-    :change(reference, credit) => {
-      former = @change(reference, credit, now)
-      @add_words(line, credit.scorer.name.text, former.players() + [credit.scorer])
+    :change(reference, action) => {
+      former = @change(reference, action, now)
+      @add_words(line, action.player_names(), former.players() + action.players())
     }
     :add(time, action) => {
       added = @start_line(Line { time, parts: [], added_at: now })
@@ -158,7 +160,7 @@ fn Draft.add_words(edit self, line: Size, words: Str, players: [Player]) {
   proved require @is_indexed() and is_latest(@lines, line)
   claim @is_indexed() and have_same_times(old @lines, @lines)
   claim @outline() == with_shape((old self).outline(), line, :verbatim)
-  claim every time: MatchTime { goals_at(@lines, time) == goals_at(old @lines, time) }
+  claim every series: Series { events_of(@lines, series) == events_of(old @lines, series) }
 
   @add_part(line, :verbatim(words))
   spec before = self
@@ -167,65 +169,66 @@ fn Draft.add_words(edit self, line: Size, words: Str, players: [Player]) {
 }
 
 // Returns what was canceled.
-fn Draft.cancel(edit self, reference: GoalReference, now: MatchTime) -> Action {
+fn Draft.cancel(edit self, kind: Kind, reference: Reference, now: MatchTime) -> Action {
   proved require @is_indexed()
-  claim is_outcome(old self, self, :cancel(reference), now, succeeds)
+  claim is_outcome(old self, self, :cancel(kind, reference), now, succeeds)
   claim @outline() == (old self).outline()
 
-  place = @standing_goal(reference)
-  edit goal = @goal_at(place)
-  goal.canceled_at = now
-  action = goal.action
-  proof goal_was_edited(old self, self, place, reference)
+  place = @standing_event(kind, reference)
+  edit event = @event_at(place)
+  event.canceled_at = now
+  action = event.action
+  proof event_was_edited(old self, self, place, kind, reference)
   action
 }
 
-// Returns what it was before.
-fn Draft.change(edit self, reference: GoalReference, credit: Credit, now: MatchTime) -> Action {
+// Returns what the event was before.
+fn Draft.change(edit self, reference: Reference, action: Action, now: MatchTime) -> Action {
   proved require @is_indexed()
-  claim is_outcome(old self, self, :change(reference, credit), now, succeeds)
+  claim is_outcome(old self, self, :change(reference, action), now, succeeds)
   claim @outline() == (old self).outline()
 
-  place = @standing_goal(reference)
-  edit goal = @goal_at(place)
-  action = Action.goal(credit)
-  if goal.action == action { fail Problem { message: "that's already {action}" } }
-  former = goal.action
-  goal.changes.push(Change { time: now, from: former, to: action })
-  goal.action = action
-  proof goal_was_edited(old self, self, place, reference)
+  place = @standing_event(action.kind(), reference)
+  edit event = @event_at(place)
+  if event.action == action { fail Problem { message: "that's already {action}" } }
+  former = event.action
+  event.changes.push(Change { time: now, from: former, to: action })
+  event.action = action
+  proof event_was_edited(old self, self, place, action.kind(), reference)
   former
 }
 
-fn Draft.standing_goal(self, reference: GoalReference) -> Place {
+fn Draft.standing_event(self, kind: Kind, reference: Reference) -> Place {
+  spec wanted = Series { kind, time: reference.time }
+
   proved require @is_indexed()
-  claim match named(goals_at(@lines, reference.time), reference) {
+  claim match named(events_of(@lines, wanted), reference) {
     some(index) => succeeds
-      and holds_goal(@lines, result, reference.time, index)
-      and [goals_at(@lines, reference.time)[index]]
-        == goal_in(@lines[result.line].parts[result.part])
+      and holds_event(@lines, result, wanted, index)
+      and [events_of(@lines, wanted)[index]]
+        == event_in(@lines[result.line].parts[result.part], kind)
     none => fails
   }
 
-  proof reading_the_goals(@lines, @places_at(reference.time), reference.time)
-  places = @goals_by_time.get(reference.time)
-    else fail Problem { message: "no goal at {reference.time} has been reported so far" }
+  proof reading_the_events(@lines, @places_of(wanted), wanted)
+  places = @places.get(Series { kind, time: reference.time })
+    else fail Problem { message: "no {kind.name} at {reference.time} has been reported so far" }
 
-  place = choose(places, reference)
-  if @goal_at(place).canceled_at is some(time) {
-    fail Problem { message: "the goal at {reference.time} was already canceled at {time}" }
+  place = choose(places, kind, reference)
+  if @event_at(place).canceled_at is some(time) {
+    fail Problem { message: "the {kind.name} at {reference.time} was already canceled at {time}" }
   }
 
   place
 }
 
-fn Draft.goal_at(self, place: Place) -> edit Event {
-  :event(goal) = edit @lines[place.line].parts[place.part] else panic("a goal keeps its place")
-  goal
+fn Draft.event_at(self, place: Place) -> edit Event {
+  :event(event) = edit @lines[place.line].parts[place.part] else panic("an event keeps its place")
+  event
 }
 
-// Picks one of the goals that were reported in the reference's minute.
-fn choose(places: [Place], reference: GoalReference) -> Place {
+// Picks one of the events of this kind that were reported at the reference's time.
+fn choose(places: [Place], kind: Kind, reference: Reference) -> Place {
   claim match reference.number {
     some(number) => if number <= places.size {
       succeeds and result == places[number - 1]
@@ -238,11 +241,12 @@ fn choose(places: [Place], reference: GoalReference) -> Place {
   number = reference.number else {
     if places.size == 1 { return places[0] }
     fail Problem {
-      message: "{places.size} goals were reported at {reference.time}, "
+      message: "{places.size} {kind.name}s were reported at {reference.time}, "
         + "so say which, as in {reference.time}#2",
     }
   }
 
-  places.get(number - 1)
-    else fail Problem { message: "no goal at {reference.time}#{number} has been reported so far" }
+  places.get(number - 1) else fail Problem {
+    message: "no {kind.name} at {reference.time}#{number} has been reported so far",
+  }
 }

@@ -21,6 +21,15 @@ test "a goal can be canceled in its own entry" {
   ]
 }
 
+test "a goal may be named as one, and other events don't count in its number" {
+  mark = each(`{cancel 10}`, `{cancel goal 10}`, `{Cancel Goal 10'#1}`)
+  expect printed([`10 {yellow: Novak}, {sub: Park for Ashby}, {goal: Okafor}`, "11 {mark}"]) == [
+    "10'  0-0  Ed Novak, Jin Park for Tom Ashby, Ben Okafor",
+    "* Ben Okafor's goal was canceled at 11'.",
+    "11'  0-0  Ben Okafor's goal",
+  ]
+}
+
 test "a goal follows its new scorer, and the change that's typed last wins" {
   expect printed([
     `45+1 {goal: Okafor}`,

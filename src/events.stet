@@ -8,6 +8,11 @@ pub data Credit { scorer: Player, is_own_goal: Bool }
 
 pub type Action = goal(Credit) | card(Card, Player) | substitution(on: Player, off: Player)
 
+pub type Kind = goal | card | substitution
+
+// The events of one kind at one time, which are numbered together in the order of their typing.
+pub data Series { kind: Kind, time: MatchTime }
+
 pub data Change { time: MatchTime, from: Action, to: Action }
 
 // `action` is what happened, as the corrections so far have left it.
@@ -17,6 +22,14 @@ pub Action is Shown {
   fn text(self) -> Text {
     if self is :substitution(_, _) { return @player_names() }
     "{@player_names()}'s {@label().lower_ascii()}"
+  }
+}
+
+pub fn Action.kind(self) -> Kind {
+  match self {
+    :goal(_) => :goal
+    :card(_, _) => :card
+    :substitution(_, _) => :substitution
   }
 }
 

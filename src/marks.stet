@@ -1,5 +1,5 @@
 // Reads the marks in braces inside an entry's sentences, such as {goal: Silva}.
-import ./events { Action, Credit, Event }
+import ./events { Action, Credit, Event, Kind, Series }
 import ./lines { Part }
 import ./match_time { MatchTime }
 import ./mistakes { Problem }
@@ -7,24 +7,28 @@ import ./teams { Teams }
 
 pub type Piece = part(Part) | correction(Correction)
 
-pub type Correction = cancel(GoalReference) | change(GoalReference, Credit) | add(MatchTime, Action)
+pub type Correction =
+  | cancel(Kind, Reference)
+  | change(Reference, Action)  // This names an event of the action's kind, so no kind ever changes.
+  | add(MatchTime, Action)
 
-// The number counts the goals that were reported in that minute, in the order of their typing.
-pub data GoalReference { time: MatchTime, number: GoalNumber? }
-pub type GoalNumber = Int where it >= 1
+// The number picks one event of a series.
+pub data Reference { time: MatchTime, number: EventNumber? }
+pub type EventNumber = Int where it >= 1
 
-// The time that's being corrected.
-pub spec fn Correction.time(self) -> MatchTime {
+// The events that are being corrected.
+pub spec fn Correction.series(self) -> Series {
   match self {
-    :cancel(reference) | :change(reference, _) => reference.time
-    :add(time, _) => time
+    :cancel(kind, reference) => Series { kind, time: reference.time }
+    :change(reference, action) => Series { kind: action.kind(), time: reference.time }
+    :add(time, action) => Series { kind: action.kind(), time }
   }
 }
 
 // No correction names a later time than its entry's, and a line is only added at an earlier one.
 pub spec fn looks_back(piece: Piece, now: MatchTime) -> Bool {
   :correction(correction) = piece else return true
-  not now.is_before(correction.time()) and not (correction is :add(time, _) and time == now)
+  not now.is_before(correction.series().time) and not (correction is :add(time, _) and time == now)
 }
 
 spec fn has_no_goal(pieces: [Piece]) -> Bool {
@@ -93,10 +97,10 @@ fn read_mark(mark: Str, teams: Teams, now: MatchTime) -> Piece? {
   match (keywords[..], body?.trim()) {
     (["score"], none) => :part(:score)
     (["text"], some(text)) => :part(:verbatim(text))
-    (["cancel", goal], none) => :correction(:cancel(read_goal_reference(goal, now)))
-    (["change", goal, "to", ..], some(who)) => {
-      credit = try read_credit(keywords[3..], who, teams)
-      :correction(:change(read_goal_reference(goal, now), credit))
+    (["cancel", which], none) | (["cancel", "goal", which], none) => read_cancel(:goal, which, now)
+    (["change", which, "to", ..], some(who)) => {
+      action = Action.goal(try read_credit(keywords[3..], who, teams))
+      :correction(:change(read_reference(action.kind(), which, now), action))
     }
     (["add", time_text, ..], some(who)) => {
       action = try read_action(keywords[2..], who, teams)
@@ -108,6 +112,10 @@ fn read_mark(mark: Str, teams: Teams, now: MatchTime) -> Piece? {
     (_, some(who)) => :part(:event(Event { action: try read_action(keywords, who, teams) }))
     else => none
   }
+}
+
+fn read_cancel(kind: Kind, which: Str, now: MatchTime) -> Piece {
+  :correction(:cancel(kind, read_reference(kind, which, now)))
 }
 
 fn read_action(keywords: [Str], who: Str, teams: Teams) -> Action? {
@@ -141,15 +149,13 @@ fn read_substitution(who: Str, teams: Teams) -> Action {
   :substitution(on, off)
 }
 
-fn read_goal_reference(text: Str, now: MatchTime) -> GoalReference {
+fn read_reference(kind: Kind, text: Str, now: MatchTime) -> Reference {
   (time_text, number_text) = text.cut('#')
   time = read_past_time(time_text, now)
-  some(digits) = number_text else return GoalReference { time, number: none }
-  if digits.parse_digits(10) is some(number) and number >= 1 {
-    return GoalReference { time, number }
-  }
+  some(digits) = number_text else return Reference { time, number: none }
+  if digits.parse_digits(10) is some(number) and number >= 1 { return Reference { time, number } }
 
-  fail Problem { message: "expected a goal such as 12 or 12#2, but found \"{text}\"" }
+  fail Problem { message: "expected a {kind.name} such as 12 or 12#2, but found \"{text}\"" }
 }
 
 fn read_past_time(text: Str, now: MatchTime) -> MatchTime {

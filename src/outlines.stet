@@ -1,17 +1,18 @@
 // Which lines the entries have to become, for the claims in corrections.stet. An outline has what
-// no correction may alter, so it leaves out who scored a goal and whether it stands.
-import ./events { Event }
+// no correction may alter, so it has only an event's kind, and not its players or whether it
+// stands.
+import ./events { Kind }
 import ./input { Entry }
 import ./lines { Line, Part }
 import ./marks { Piece }
 import ./match_time { MatchTime }
 
-pub spec type Shape = goal | verbatim | exactly(Part)
+pub spec type Shape = event(Kind) | verbatim | exactly(Part)
 pub spec data Outline { time: MatchTime, added_at: MatchTime?, shapes: List<Shape> }
 
 pub spec fn shape_of(part: Part) -> Shape {
   match part {
-    :event(Event { action: :goal(_), .. }) => :goal
+    :event(event) => :event(event.action.kind())
     :verbatim(_) => :verbatim
     else => :exactly(part)
   }
@@ -35,7 +36,7 @@ pub spec fn shape_for(piece: Piece) -> Shape {
 // The line that a piece adds, if it adds one.
 pub spec fn added_by(piece: Piece, now: MatchTime) -> [Outline] {
   :correction(:add(time, action)) = piece else return []
-  [Outline { time, added_at: now, shapes: [shape_of(:event(Event { action }))] }]
+  [Outline { time, added_at: now, shapes: [:event(action.kind())] }]
 }
 
 // An entry becomes a line with all of its pieces, and then a line for each event that it adds.

@@ -1,33 +1,34 @@
-// Shows that each edit keeps a draft's `goals_by_time` in step with its lines, so that editing the
-// goal at a place is the same as editing the goal with that number in replay.stet.
+// Shows that each edit keeps a draft's `places` in step with its lines, so that editing the
+// event at a place is the same as editing the event with that number in replay.stet.
 part of corrections
 
-// How many goals of this time come before the place.
-spec fn rank(lines: [Line], place: Place, time: MatchTime) -> Int {
+// How many events of this series come before the place.
+spec fn rank(lines: [Line], place: Place, series: Series) -> Int {
   if place.line >= lines.size or place.part > lines[place.line].parts.size { return 0 }
-  goals_at(lines[..place.line], time).size + goals_in(lines[place.line].parts[..place.part]).size
+  events_of(lines[..place.line], series).size
+    + events_in(lines[place.line].parts[..place.part], series.kind).size
 }
 
-// Whether the place holds the goal that has this index among the goals of `time`.
-spec fn holds_goal(lines: [Line], place: Place, time: MatchTime, index: Int) -> Bool {
+// Whether the place holds the event that has this index among the events of the series.
+spec fn holds_event(lines: [Line], place: Place, series: Series, index: Int) -> Bool {
   place.line < lines.size
-    and lines[place.line].time == time
+    and lines[place.line].time == series.time
     and place.part < lines[place.line].parts.size
-    and lines[place.line].parts[place.part] is :event(Event { action: :goal(_), .. })
-    and rank(lines, place, time) == index
+    and is_of_kind(lines[place.line].parts[place.part], series.kind)
+    and rank(lines, place, series) == index
 }
 
-spec fn lists_goals(places: [Place], lines: [Line], time: MatchTime) -> Bool {
+spec fn lists_events(places: [Place], lines: [Line], series: Series) -> Bool {
   opaque
-  places.size == goals_at(lines, time).size
-    and every index, place in places { holds_goal(lines, place, time, index) }
+  places.size == events_of(lines, series).size
+    and every index, place in places { holds_event(lines, place, series, index) }
 }
 
-spec fn Draft.places_at(self, time: MatchTime) -> [Place] { @goals_by_time.get(time) else [] }
+spec fn Draft.places_of(self, series: Series) -> [Place] { @places.get(series) else [] }
 
-// `goals_by_time` has the place of every goal, in order, and nothing else.
+// `places` has the place of every event, in order, and nothing else.
 spec fn Draft.is_indexed(self) -> Bool {
-  every time: MatchTime { lists_goals(@places_at(time), @lines, time) }
+  every series: Series { lists_events(@places_of(series), @lines, series) }
 }
 
 // The lists differ in that line at most, and it has the same time in both.
@@ -38,53 +39,56 @@ spec fn differ_at(before: [Line], after: [Line], line: Int) -> Bool {
     and after[line].time == before[line].time
 }
 
-proof fn split_lines(lines: [Line], at: Int, time: MatchTime) {
+proof fn split_lines(lines: [Line], at: Int, series: Series) {
   require 0 <= at < lines.size
-  claim goals_at(lines, time)
-    == goals_at(lines[..at], time) + goals_on(lines[at], time) + goals_at(lines[at + 1..], time)
+  claim events_of(lines, series)
+    == events_of(lines[..at], series)
+      + events_on(lines[at], series)
+      + events_of(lines[at + 1..], series)
 }
 
-proof fn split_parts(parts: [Part], at: Int) {
+proof fn split_parts(parts: [Part], at: Int, kind: Kind) {
   require 0 <= at < parts.size
-  claim goals_in(parts) == goals_in(parts[..at]) + goal_in(parts[at]) + goals_in(parts[at + 1..])
+  claim events_in(parts, kind)
+    == events_in(parts[..at], kind) + event_in(parts[at], kind) + events_in(parts[at + 1..], kind)
 }
 
-// An edit to one line keeps a goal's index, unless it adds or removes a goal before that one.
-proof fn keeps_goal(
+// An edit to one line keeps an event's index, unless it adds or removes an event before that one.
+proof fn keeps_event(
   before: [Line],
   after: [Line],
   line: Int,
   place: Place,
-  time: MatchTime,
+  series: Series,
   index: Int,
 ) {
-  require differ_at(before, after, line), holds_goal(before, place, time, index)
+  require differ_at(before, after, line), holds_event(before, place, series, index)
   require if line < place.line {
-    goals_on(after[line], time).size == goals_on(before[line], time).size
+    events_on(after[line], series).size == events_on(before[line], series).size
   }
 
   require if line == place.line {
     place.part < after[line].parts.size
-      and after[line].parts[place.part] is :event(Event { action: :goal(_), .. })
-      and goals_in(after[line].parts[..place.part]).size
-        == goals_in(before[line].parts[..place.part]).size
+      and is_of_kind(after[line].parts[place.part], series.kind)
+      and events_in(after[line].parts[..place.part], series.kind).size
+        == events_in(before[line].parts[..place.part], series.kind).size
   }
 
-  claim holds_goal(after, place, time, index)
+  claim holds_event(after, place, series, index)
 
-  if line < place.line { split_lines(after[..place.line], line, time) }
+  if line < place.line { split_lines(after[..place.line], line, series) }
 }
 
-proof fn editing_a_line(before: [Line], after: [Line], line: Int, time: MatchTime) {
+proof fn editing_a_line(before: [Line], after: [Line], line: Int, series: Series) {
   require differ_at(before, after, line)
-  claim goals_at(before, time)
-    == goals_at(before[..line], time)
-      + goals_on(before[line], time)
-      + goals_at(before[line + 1..], time)
-  claim goals_at(after, time)
-    == goals_at(before[..line], time)
-      + goals_on(after[line], time)
-      + goals_at(before[line + 1..], time)
+  claim events_of(before, series)
+    == events_of(before[..line], series)
+      + events_on(before[line], series)
+      + events_of(before[line + 1..], series)
+  claim events_of(after, series)
+    == events_of(before[..line], series)
+      + events_on(after[line], series)
+      + events_of(before[line + 1..], series)
 }
 
 proof fn adding_a_part(
@@ -93,27 +97,29 @@ proof fn adding_a_part(
   line: Int,
   part: Part,
   places: [Place],
-  time: MatchTime,
+  series: Series,
 ) {
   require differ_at(before, after, line), after[line].parts == before[line].parts + [part]
-  require is_latest(before, line), lists_goals(places, before, time)
-  claim goals_at(after, time)
-    == goals_at(before, time) + if before[line].time == time { goal_in(part) } else { [] }
-  claim every index, place in places { holds_goal(after, place, time, index) }
-  claim if before[line].time == time {
-    goals_at(after[..line], time).size + goals_in(before[line].parts).size == places.size
+  require is_latest(before, line), lists_events(places, before, series)
+  claim events_of(after, series)
+    == events_of(before, series)
+      + if before[line].time == series.time { event_in(part, series.kind) } else { [] }
+  claim every index, place in places { holds_event(after, place, series, index) }
+  claim if before[line].time == series.time {
+    events_of(after[..line], series).size + events_in(before[line].parts, series.kind).size
+      == places.size
   }
 
-  editing_a_line(before, after, line, time)
-  if before[line].time == time { no_goals(before[line + 1..], time) }
-  prove every index, place in places { holds_goal(after, place, time, index) } by {
-    keeps_goal(before, after, line, place, time, index)
+  editing_a_line(before, after, line, series)
+  if before[line].time == series.time { no_events(before[line + 1..], series) }
+  prove every index, place in places { holds_event(after, place, series, index) } by {
+    keeps_event(before, after, line, place, series, index)
   }
 }
 
-proof fn no_goals(lines: [Line], time: MatchTime) {
-  require every line in lines { line.time != time }
-  claim goals_at(lines, time).size == 0
+proof fn no_events(lines: [Line], series: Series) {
+  require every line in lines { line.time != series.time }
+  claim events_of(lines, series).size == 0
 }
 
 // No later line has this one's time.
@@ -122,22 +128,23 @@ spec fn is_latest(lines: [Line], line: Int) -> Bool {
     and every later in line + 1..lines.size { lines[later].time != lines[line].time }
 }
 
-proof fn replacing_a_part(parts: [Part], at: Int, part: Part) {
+proof fn replacing_a_part(parts: [Part], at: Int, part: Part, kind: Kind) {
   require 0 <= at < parts.size
-  claim goals_in(parts) == goals_in(parts[..at]) + goal_in(parts[at]) + goals_in(parts[at + 1..])
-  claim goals_in(parts.with_item_at(at, part))
-    == goals_in(parts[..at]) + goal_in(part) + goals_in(parts[at + 1..])
+  claim events_in(parts, kind)
+    == events_in(parts[..at], kind) + event_in(parts[at], kind) + events_in(parts[at + 1..], kind)
+  claim events_in(parts.with_item_at(at, part), kind)
+    == events_in(parts[..at], kind) + event_in(part, kind) + events_in(parts[at + 1..], kind)
 
-  split_parts(parts.with_item_at(at, part), at)
+  split_parts(parts.with_item_at(at, part), at, kind)
 }
 
-// The lists differ only in the goal at this place.
-spec fn differ_in_goal(before: [Line], after: [Line], place: Place) -> Bool {
+// The lists differ only in the event at this place, which keeps its kind.
+spec fn differ_in_event(before: [Line], after: [Line], place: Place) -> Bool {
   differ_at(before, after, place.line)
     and place.part < before[place.line].parts.size
     and after[place.line].parts.size == before[place.line].parts.size
-    and before[place.line].parts[place.part] is :event(Event { action: :goal(_), .. })
-    and after[place.line].parts[place.part] is :event(Event { action: :goal(_), .. })
+    and before[place.line].parts[place.part] is :event(event)
+    and is_of_kind(after[place.line].parts[place.part], event.action.kind())
     and after[place.line].parts
       == before[place.line].parts.with_item_at(place.part, after[place.line].parts[place.part])
 }
@@ -147,50 +154,55 @@ proof fn editing_keeps_the_places(
   after: [Line],
   edited: Place,
   places: [Place],
-  time: MatchTime,
+  series: Series,
 ) {
-  require differ_in_goal(before, after, edited), lists_goals(places, before, time)
-  claim lists_goals(places, after, time)
-  claim if before[edited.line].time != time { goals_at(after, time) == goals_at(before, time) }
+  require differ_in_event(before, after, edited), lists_events(places, before, series)
+  claim lists_events(places, after, series)
+  claim if before[edited.line].time != series.time
+      or not is_of_kind(before[edited.line].parts[edited.part], series.kind) {
+    events_of(after, series) == events_of(before, series)
+  }
 
   parts = before[edited.line].parts
   part = after[edited.line].parts[edited.part]
-  editing_a_line(before, after, edited.line, time)
-  replacing_a_part(parts, edited.part, part)
-  prove goals_on(after[edited.line], time).size == goals_on(before[edited.line], time).size
-  prove every index, place in places { holds_goal(after, place, time, index) } by {
-    keeps_goal(before, after, edited.line, place, time, index)
+  editing_a_line(before, after, edited.line, series)
+  replacing_a_part(parts, edited.part, part, series.kind)
+  prove events_on(after[edited.line], series).size == events_on(before[edited.line], series).size
+  prove every index, place in places { holds_event(after, place, series, index) } by {
+    keeps_event(before, after, edited.line, place, series, index)
   }
 }
 
-proof fn editing_a_goal(before: [Line], after: [Line], place: Place, time: MatchTime, index: Int) {
-  require differ_in_goal(before, after, place), holds_goal(before, place, time, index)
-  claim 0 <= index < goals_at(before, time).size
-    and goals_at(after, time)
-      == goals_at(before, time).with_item_at(index, goal_in(after[place.line].parts[place.part])[0])
+proof fn editing_an_event(before: [Line], after: [Line], place: Place, series: Series, index: Int) {
+  require differ_in_event(before, after, place), holds_event(before, place, series, index)
+  claim 0 <= index < events_of(before, series).size
+    and events_of(after, series) == events_of(before, series)
+      .with_item_at(index, event_in(after[place.line].parts[place.part], series.kind)[0])
 
   parts = before[place.line].parts
   part = after[place.line].parts[place.part]
-  editing_a_line(before, after, place.line, time)
-  replacing_a_part(parts, place.part, part)
+  editing_a_line(before, after, place.line, series)
+  replacing_a_part(parts, place.part, part, series.kind)
 }
 
-proof fn reading_a_goal(lines: [Line], place: Place, time: MatchTime, index: Int) {
-  require holds_goal(lines, place, time, index)
-  claim 0 <= index < goals_at(lines, time).size
-    and goals_at(lines, time)[index] == goal_in(lines[place.line].parts[place.part])[0]
+proof fn reading_an_event(lines: [Line], place: Place, series: Series, index: Int) {
+  require holds_event(lines, place, series, index)
+  claim 0 <= index < events_of(lines, series).size
+    and events_of(lines, series)[index]
+      == event_in(lines[place.line].parts[place.part], series.kind)[0]
 
-  split_lines(lines, place.line, time)
+  split_lines(lines, place.line, series)
 }
 
-proof fn reading_the_goals(lines: [Line], places: [Place], time: MatchTime) {
-  require lists_goals(places, lines, time)
-  claim places.size == goals_at(lines, time).size
+proof fn reading_the_events(lines: [Line], places: [Place], series: Series) {
+  require lists_events(places, lines, series)
+  claim places.size == events_of(lines, series).size
   claim every index, place in places {
-    holds_goal(lines, place, time, index)
-      and [goals_at(lines, time)[index]] == goal_in(lines[place.line].parts[place.part])
+    holds_event(lines, place, series, index)
+      and [events_of(lines, series)[index]]
+        == event_in(lines[place.line].parts[place.part], series.kind)
   } by {
-    reading_a_goal(lines, place, time, index)
+    reading_an_event(lines, place, series, index)
   }
 }
 
@@ -198,14 +210,19 @@ spec fn have_same_times(before: [Line], after: [Line]) -> Bool {
   after.size == before.size and every at, line in after { line.time == before[at].time }
 }
 
-// What the goals of `time` have to be after a correction that's written in this line.
+// What the events of the series have to be after a correction that's written in this line.
 spec fn Draft.corrected(
   self,
   line: Int,
   correction: Correction,
-  time: MatchTime,
+  series: Series,
 ) -> [replay.Ruling]? {
-  after_piece(goals_at(@lines, time), time, :correction(correction), (try @lines.get(line)).time)
+  after_piece(
+    events_of(@lines, series),
+    series,
+    :correction(correction),
+    (try @lines.get(line)).time,
+  )
 }
 
 // Whether a correction was made, or else refused, as the replay says that it has to be.
@@ -220,11 +237,13 @@ spec fn is_outcome(
   after.is_indexed()
     and have_same_times(before.lines, after.lines)
     and if is_made {
-      every time: MatchTime {
-        after_piece(goals_at(before.lines, time), time, piece, now) == goals_at(after.lines, time)
+      every series: Series {
+        after_piece(events_of(before.lines, series), series, piece, now)
+          == events_of(after.lines, series)
       }
     } else {
-      after_piece(goals_at(before.lines, correction.time()), correction.time(), piece, now) is none
+      after_piece(events_of(before.lines, correction.series()), correction.series(), piece, now)
+        is none
     }
 }
 
@@ -233,71 +252,77 @@ proof fn part_was_added(before: Draft, after: Draft, line: Int, part: Part) {
     is_latest(before.lines, line),
     differ_at(before.lines, after.lines, line)
   require after.lines[line].parts == before.lines[line].parts + [part]
-  require every time: MatchTime {
-    after.places_at(time)
-      == before.places_at(time)
-        + if time == before.lines[line].time and part is :event(Event { action: :goal(_), .. }) {
+  require every series: Series {
+    after.places_of(series)
+      == before.places_of(series)
+        + if series.time == before.lines[line].time and is_of_kind(part, series.kind) {
           [Place { line, part: before.lines[line].parts.size }]
         } else {
           []
         }
   }
 
-  claim every time: MatchTime {
-    lists_goals(after.places_at(time), after.lines, time)
-      and goals_at(after.lines, time)
-        == goals_at(before.lines, time)
-          + if time == before.lines[line].time { goal_in(part) } else { [] }
+  claim every series: Series {
+    lists_events(after.places_of(series), after.lines, series)
+      and events_of(after.lines, series)
+        == events_of(before.lines, series)
+          + if series.time == before.lines[line].time { event_in(part, series.kind) } else { [] }
   } by {
-    adding_a_part(before.lines, after.lines, line, part, before.places_at(time), time)
+    adding_a_part(before.lines, after.lines, line, part, before.places_of(series), series)
   }
 }
 
 proof fn parts_were_kept(before: Draft, after: Draft, line: Int) {
   require before.is_indexed(), differ_at(before.lines, after.lines, line)
   require after.lines[line].parts == before.lines[line].parts
-  claim every time: MatchTime {
-    lists_goals(before.places_at(time), after.lines, time)
-      and goals_at(after.lines, time) == goals_at(before.lines, time)
+  claim every series: Series {
+    lists_events(before.places_of(series), after.lines, series)
+      and events_of(after.lines, series) == events_of(before.lines, series)
   } by {
-    reading_the_goals(before.lines, before.places_at(time), time)
+    reading_the_events(before.lines, before.places_of(series), series)
   }
 }
 
-proof fn goal_was_edited(before: Draft, after: Draft, place: Place, reference: GoalReference) {
+proof fn event_was_edited(
+  before: Draft,
+  after: Draft,
+  place: Place,
+  kind: Kind,
+  reference: Reference,
+) {
+  spec edited = Series { kind, time: reference.time }
   spec index = (reference.number else 1) - 1
 
-  require before.is_indexed(), differ_in_goal(before.lines, after.lines, place)
-  require holds_goal(before.lines, place, reference.time, index)
+  require before.is_indexed(), differ_in_event(before.lines, after.lines, place)
+  require holds_event(before.lines, place, edited, index)
 
-  claim every time: MatchTime {
-    lists_goals(before.places_at(time), after.lines, time)
-      and (time == reference.time or goals_at(after.lines, time) == goals_at(before.lines, time))
+  claim every series: Series {
+    lists_events(before.places_of(series), after.lines, series)
+      and (series == edited or events_of(after.lines, series) == events_of(before.lines, series))
   } by {
-    editing_keeps_the_places(before.lines, after.lines, place, before.places_at(time), time)
+    editing_keeps_the_places(before.lines, after.lines, place, before.places_of(series), series)
   }
 
-  claim index < goals_at(before.lines, reference.time).size
-    and goals_at(after.lines, reference.time)
-      == goals_at(before.lines, reference.time)
-        .with_item_at(index, goal_in(after.lines[place.line].parts[place.part])[0])
+  claim index < events_of(before.lines, edited).size
+    and events_of(after.lines, edited) == events_of(before.lines, edited)
+      .with_item_at(index, event_in(after.lines[place.line].parts[place.part], kind)[0])
 
-  editing_a_goal(before.lines, after.lines, place, reference.time, index)
+  editing_an_event(before.lines, after.lines, place, edited, index)
 }
 
-// The goals of `time` after some entries, and some pieces of the next one.
-spec fn partway(entries: [Entry], done: Int, pieces: Int, time: MatchTime) -> [replay.Ruling]? {
+// The events of the series after some entries, and some pieces of the next one.
+spec fn partway(entries: [Entry], done: Int, pieces: Int, series: Series) -> [replay.Ruling]? {
   entry = try entries.get(done)
   if not 0 <= pieces <= entry.pieces.size { return none }
-  after_pieces(after_entries(entries[..done], time), time, entry.pieces[..pieces], entry.time)
+  after_pieces(after_entries(entries[..done], series), series, entry.pieces[..pieces], entry.time)
 }
 
 proof fn next_piece(entries: [Entry], done: Int, at: Int) {
   require 0 <= done < entries.size, 0 <= at < entries[done].pieces.size
-  claim every time: MatchTime {
-    partway(entries, done, at + 1, time)
-      == if partway(entries, done, at, time) is some(goals) {
-        after_piece(goals, time, entries[done].pieces[at], entries[done].time)
+  claim every series: Series {
+    partway(entries, done, at + 1, series)
+      == if partway(entries, done, at, series) is some(rulings) {
+        after_piece(rulings, series, entries[done].pieces[at], entries[done].time)
       } else {
         none
       }
@@ -306,9 +331,9 @@ proof fn next_piece(entries: [Entry], done: Int, at: Int) {
 
 proof fn next_entry(entries: [Entry], done: Int) {
   require 0 <= done < entries.size
-  claim every time: MatchTime {
-    after_entries(entries[..done + 1], time)
-      == partway(entries, done, entries[done].pieces.size, time)
+  claim every series: Series {
+    after_entries(entries[..done + 1], series)
+      == partway(entries, done, entries[done].pieces.size, series)
   }
 }
 
