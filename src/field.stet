@@ -11,28 +11,39 @@ pub data Status { presence: Presence, is_booked: Bool = false }
 // What an event does to one of its players.
 pub type Role = scores | is_shown(Card) | comes_on | goes_off
 
-pub spec fn roles_in(part: Part) -> [(Player, Role)] {
+// A player's role in one event. If that was canceled, the role is still checked, but has no effect.
+pub data Involvement { player: Player, role: Role, stands: Bool }
+
+pub spec fn roles_in(part: Part) -> [Involvement] {
   :event(event) = part else return []
+  stands = event.canceled_at is none
   match event.action {
-    :goal(credit) => [(credit.scorer, :scores)]
-    :card(card, player) => [(player, :is_shown(card))]
-    :substitution(on, off) => [(on, :comes_on), (off, :goes_off)]
+    :goal(credit) => [Involvement { player: credit.scorer, role: :scores, stands }]
+    :card(card, player) => [Involvement { player, role: :is_shown(card), stands }]
+    :substitution(on, off) => [
+      Involvement { player: on, role: :comes_on, stands },
+      Involvement { player: off, role: :goes_off, stands },
+    ]
   }
 }
 
-pub spec fn roles_on(line: Line) -> [(Player, Role)] { line.parts.flat_map(part => roles_in(part)) }
+pub spec fn roles_on(line: Line) -> [Involvement] { line.parts.flat_map(part => roles_in(part)) }
 
 // The players in a line's events, in order.
-pub fn roles(line: Line) -> List<(Player, Role)> {
+pub fn roles(line: Line) -> List<Involvement> {
   claim result == roles_on(line)
 
-  var found = List<(Player, Role)>()
+  var found = List<Involvement>()
   for part in line.parts {
     :event(event) = part else continue
+    stands = event.canceled_at is none
     match event.action {
-      :goal(credit) => found.push((credit.scorer, :scores))
-      :card(card, player) => found.push((player, :is_shown(card)))
-      :substitution(on, off) => found += [(on, :comes_on), (off, :goes_off)]
+      :goal(credit) => found.push(Involvement { player: credit.scorer, role: :scores, stands })
+      :card(card, player) => found.push(Involvement { player, role: :is_shown(card), stands })
+      :substitution(on, off) => {
+        found.push(Involvement { player: on, role: :comes_on, stands })
+        found.push(Involvement { player: off, role: :goes_off, stands })
+      }
     }
   }
 
@@ -102,12 +113,12 @@ pub spec fn status_at_kickoff(player: Player) -> Status {
 pub spec fn Status.after_roles(
   self,
   player: Player,
-  played: [(Player, Role)],
+  played: [Involvement],
   time: MatchTime,
 ) -> Status {
-  (who, role) = played.last() else return self
+  last = played.last() else return self
   status = @after_roles(player, played[..played.size - 1], time)
-  if who == player { status.after(role, time) } else { status }
+  if last.player == player and last.stands { status.after(last.role, time) } else { status }
 }
 
 // Follows one player from the kickoff through these lines.

@@ -1,5 +1,5 @@
 // Finds the lines that involve a player who wasn't on the field at the time.
-import ./field { Field, Presence, status_after }
+import ./field { Field, Involvement, Presence, status_after }
 import ./lines { Line, Part }
 import ./mentions { Mention }
 import ./teams { Player, Teams }
@@ -18,7 +18,7 @@ spec fn has_misplaced_player(line: Line, above: [Line]) -> Bool {
 
 spec fn is_misplaced(line: Line, above: [Line], at: Int) -> Bool {
   roles = field.roles_on(line)
-  (player, role) = roles.get(at) else return false
+  Involvement { player, role, .. } = roles.get(at) else return false
   status_after(player, above)
     .after_roles(player, roles[..at], line.time)
     .is_out_of_place(role, line.time)
@@ -28,7 +28,7 @@ spec fn is_misplaced(line: Line, above: [Line], at: Int) -> Bool {
 spec fn is_absent(player: Player, line: Line, above: [Line]) -> Bool {
   status_after(player, above).presence != :on_field
     and not line.corrected_players.has(player)
-    and every role in field.roles_on(line) { role.0 != player }
+    and every role in field.roles_on(line) { role.player != player }
 }
 
 spec fn names_absent_player(part: Part, line: Line, above: [Line], teams: Teams) -> Bool {
@@ -61,6 +61,7 @@ pub fn find(lines: [Line], teams: Teams) -> List<List<Text>> {
 }
 
 // An event that's flagged still takes effect as far as it can, since the commentary reports it.
+// One that was canceled is checked as if it were about to happen, and then takes no effect.
 fn play_events(
   line: Line,
   teams: Teams,
@@ -76,13 +77,14 @@ fn play_events(
   claim result.is_empty() != has_misplaced_player(line, above)
 
   var flags = List<Text>()
-  for (player, role) in field.roles(line) {
+  for involved in field.roles(line) {
+    Involvement { player, role, stands } = involved
     status = state.status(player)
     if status.is_out_of_place(role, line.time) {
       flags.push_unique("{whereabouts(player, status.presence, teams)}.")
     }
 
-    state.apply(player, role, line.time)
+    if stands { state.apply(player, role, line.time) }
   }
 
   flags
@@ -108,11 +110,11 @@ fn marked_players(line: Line) -> Set<Player> {
   claim every player: Player {
     result.has(player)
       == (line.corrected_players.has(player)
-        or any role in field.roles_on(line) { role.0 == player })
+        or any role in field.roles_on(line) { role.player == player })
   }
 
   var marked = Set.of(line.corrected_players)
-  for (player, _) in field.roles(line) { marked.add(player) }
+  for involved in field.roles(line) { marked.add(involved.player) }
   marked
 }
 

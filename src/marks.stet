@@ -98,6 +98,8 @@ fn read_mark(mark: Str, teams: Teams, now: MatchTime) -> Piece? {
     (["score"], none) => :part(:score)
     (["text"], some(text)) => :part(:verbatim(text))
     (["cancel", which], none) | (["cancel", "goal", which], none) => read_cancel(:goal, which, now)
+    (["cancel", "card", which], none) => read_cancel(:card, which, now)
+    (["cancel", "sub", which], none) => read_cancel(:substitution, which, now)
     (["change", which, "to", ..], some(who)) => {
       action = Action.goal(try read_credit(keywords[3..], who, teams))
       :correction(:change(read_reference(action.kind(), which, now), action))

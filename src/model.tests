@@ -42,6 +42,19 @@ data Deed { act: Act, who: Who }
 
 fn Deed.is_goal(self) -> Bool { @act is :goal | :own_goal }
 
+// What a message calls each kind of deed, and the words that a cancellation may name it by.
+table Sort | noun: Str      | keywords: List<Text> {
+  goal     | "goal"         | ["", "goal "]
+  card     | "card"         | ["card "]
+  sub      | "substitution" | ["sub "]
+}
+
+table sort_of(act: Act) -> Sort {
+  :goal or :own_goal => :goal
+  :yellow or :red    => :card
+  :replaces(_)       => :sub
+}
+
 fn Deed.is_for_home(self) -> Bool { @who.is_home != (@act == :own_goal) }
 
 fn Deed.players(self) -> List<Who> {
@@ -62,7 +75,13 @@ fn Deed.mark(self) -> Text {
   "{wording(@act).0}: {@players().map(who => Text(who.typed)).join(" for ")}"
 }
 
-fn Deed.credit(self) -> Text { "{@who.full_name}'s {wording(@act).0}" }
+fn Deed.credit(self) -> Text {
+  match sort_of(@act) {
+    :goal => "{@who.full_name}'s {wording(@act).0}"
+    :card => "{@who.full_name}'s {wording(@act).0} card"
+    :sub => @names()
+  }
+}
 
 data Target { when: When, number: Int? }
 
@@ -78,7 +97,7 @@ type Phrase =
   | text_mark(Who)
   | report(Deed)
   | add(When, Deed)
-  | cancel(Target)
+  | cancel(Sort, keyword: Text, Target)
   | change(Target, Deed)
   | mark_on_silva(Text)  // This holds all of the mark that comes before the name.
 
@@ -90,7 +109,7 @@ fn Phrase.typed(self) -> Text {
     :text_mark(who) => "\{text: {who.full_name}}"
     :report(deed) => "\{{deed.mark()}}"
     :add(when, deed) => "\{add {when.text} {deed.mark()}}"
-    :cancel(target) => "\{cancel {target.text()}}"
+    :cancel(_, keyword, target) => "\{cancel {keyword}{target.text()}}"
     :change(target, deed) => "\{change {target.text()} to {deed.mark()}}"
     :mark_on_silva(start) => "\{{start} Silva}"
   }
@@ -134,15 +153,15 @@ fn Model.type_in(edit self, row: Int, phrase: Phrase) {
       @report(@rows.size - 1, deed)
       @note_correction(row, deed.names(), deed.players())
     }
-    :cancel(target) => {
-      at = @standing_goal(target, now)
+    :cancel(sort, _, target) => {
+      at = @standing_fact(sort, target, now)
       deed = @facts[at].deed
       @facts[at].canceled_at = now
       @facts[at].notes.push("{deed.credit()} was canceled at {now.text}.")
-      @note_correction(row, deed.credit(), [deed.who])
+      @note_correction(row, deed.credit(), deed.players())
     }
     :change(target, deed) => {
-      at = @standing_goal(target, now)
+      at = @standing_fact(sort_of(deed.act), target, now)
       former = @facts[at].deed
       if deed == former { fail Refused.inapplicable("that's already {deed.credit()}") }
       @facts[at].deed = deed
@@ -193,37 +212,38 @@ fn break_mistake(times: [When], at: Int) -> Text? {
   }
 }
 
-fn Model.standing_goal(self, target: Target, now: When) -> Int {
+fn Model.standing_fact(self, sort: Sort, target: Target, now: When) -> Int {
   check_is_past(target.when, now)
   time = target.when.text
-  var goals = List<Int>()
+  var reported = List<Int>()
   for at, fact in @facts {
-    if fact.when == target.when and fact.deed.is_goal() { goals.push(at) }
+    if fact.when == target.when and sort_of(fact.deed.act) == sort { reported.push(at) }
   }
 
-  if goals.is_empty() {
-    fail Refused.inapplicable("no goal at {time} has been reported so far")
+  if reported.is_empty() {
+    fail Refused.inapplicable("no {sort.noun} at {time} has been reported so far")
   }
 
-  if goals.size > 1 and target.number is none {
+  if reported.size > 1 and target.number is none {
     fail Refused.inapplicable(
-      "{goals.size} goals were reported at {time}, so say which, as in {time}#2"
+      "{reported.size} {sort.noun}s were reported at {time}, so say which, as in {time}#2"
     )
   }
 
-  found = goals.get((target.number else 1) - 1)
-    else fail Refused.inapplicable("no goal at {target.text()} has been reported so far")
+  found = reported.get((target.number else 1) - 1)
+    else fail Refused.inapplicable("no {sort.noun} at {target.text()} has been reported so far")
   if @facts[found].canceled_at is some(when) {
-    fail Refused.inapplicable("the goal at {time} was already canceled at {when.text}")
+    fail Refused.inapplicable("the {sort.noun} at {time} was already canceled at {when.text}")
   }
 
   found
 }
 
-fn Fact.stands(self) -> Bool { @deed.is_goal() and @canceled_at is none }
+// What was canceled is as if it had never been typed, for everything that comes after it.
+fn standing(facts: [Fact]) -> List<Fact> { facts.filter(fact => fact.canceled_at is none) }
 
 fn score_after(facts: [Fact]) -> Text {
-  goals = facts.filter(fact => fact.stands())
+  goals = standing(facts).filter(fact => fact.deed.is_goal())
   home = goals.count(goal => goal.deed.is_for_home())
   "{home}-{goals.size - home}"
 }
@@ -268,10 +288,10 @@ fn flags_for(fact: Fact, past: [Fact]) -> List<Text> {
   }
 }
 
-// `own` has the row's facts, and `past` those of the rows above it.
+// `own` has the row's facts, and `past` the standing ones of the rows above it.
 fn Row.flags(self, own: [Fact], past: [Fact]) -> List<Text> {
   var flags = Set<Text>()
-  for at, fact in own { flags.extend(flags_for(fact, past + own[..at])) }
+  for at, fact in own { flags.extend(flags_for(fact, past + standing(own[..at]))) }
   for players in @mentions {
     doubt = if players.size == 2 { `"Silva" fits 2 players, and ` } else { "" }
     for who in players {
@@ -304,7 +324,7 @@ fn Model.printed(self) -> Text {
     for at, row in @rows {
       if row.when != when { continue }
       own = @facts.filter(fact => fact.row == at)
-      flags = row.flags(own, past)
+      flags = row.flags(own, standing(past))
       past.extend(own)
 
       margin = "{when.text.pad_start(7)}  {score_after(past)}  "
@@ -322,14 +342,23 @@ fn Model.printed(self) -> Text {
 
 fn Model.has_had_half_time(self) -> Bool { @rows.any(row => Int(row.when) >= Int(When.half_time)) }
 
+const titles: List<Text> = [
+  "Goals",
+  "Canceled goals",
+  "Cards",
+  "Canceled cards",
+  "Substitutions",
+  "Canceled substitutions",
+]
+
 fn summary(facts: [Fact], flagged: [Text], has_had_half_time: Bool) -> Text {
   first_half = facts.filter(fact => Int(fact.when) <= Int(When.half_time))
   var output = "Summary: Town {score_after(facts)} Park Rovers"
   output.add(if has_had_half_time { " (half-time {score_after(first_half)})\n" } else { "\n" })
-  for title in ["Goals", "Canceled goals", "Cards", "Substitutions"] {
+  for title in titles {
     var rows = ""
     for at, fact in facts {
-      (section, suffix) = listing(fact, facts[..at])
+      (section, suffix) = listing(fact, standing(facts[..at]))
       name = team(fact.deed.is_for_home()).pad_end(11)
       if section == title {
         rows.add("{fact.when.text.pad_start(7)}  {name}  {fact.deed.names()}{suffix}\n")
@@ -345,17 +374,19 @@ fn summary(facts: [Fact], flagged: [Text], has_had_half_time: Bool) -> Text {
 
 // The section of the summary that a fact is in, and what follows its names there.
 fn listing(fact: Fact, past: [Fact]) -> (Text, Text) {
-  goals = if fact.stands() { "Goals" } else { "Canceled goals" }
+  stands = fact.canceled_at is none
+  goals = if stands { "Goals" } else { "Canceled goals" }
+  cards = if stands { "Cards" } else { "Canceled cards" }
   who = fact.deed.who
   match fact.deed.act {
     :goal => (goals, "")
     :own_goal => (goals, " (own goal)")
-    :yellow if count_of(:yellow, who, past) == 1 and sent_off_at(who, past) is none => {
+    :yellow if stands and count_of(:yellow, who, past) == 1 and sent_off_at(who, past) is none => {
       ("Cards", " (second yellow, sent off)")
     }
-    :yellow => ("Cards", " (yellow)")
-    :red => ("Cards", " (red)")
-    :replaces(_) => ("Substitutions", "")
+    :yellow => (cards, " (yellow)")
+    :red => (cards, " (red)")
+    :replaces(_) => (if stands { "Substitutions" } else { "Canceled substitutions" }, "")
   }
 }
 
@@ -372,9 +403,9 @@ fn any_deed(edit rng: Rng) -> Deed {
   Deed { act: pick(edit rng, acts), who }
 }
 
-// This is usually a time that has a goal, since most corrections would be refused otherwise.
-fn any_target(edit rng: Rng, model: Model) -> Target {
-  times = model.facts.filter(fact => fact.deed.is_goal()).map(fact => fact.when)
+// This is usually a time that has such a deed, since most corrections would be refused otherwise.
+fn any_target(edit rng: Rng, model: Model, sort: Sort) -> Target {
+  times = model.facts.filter(fact => sort_of(fact.deed.act) == sort).map(fact => fact.when)
   any_time = pick(edit rng, When.all)
   when = pick(edit rng, times + [any_time])
   number = rng.below(times.count(time => time == when) + 2)
@@ -385,15 +416,18 @@ fn any_phrase(edit rng: Rng, model: Model) -> Phrase {
   starts: List<Text> = [
     "goal:", "own goal:", "yellow:", "red:", "sub: Park for", "add 9 goal:", "change 9 to goal:",
   ]
-  match rng.below(14) {
+  match rng.below(16) {
     0 => :score
     1 | 2 => :mention(pick(edit rng, Who.all))
     3 => :mention_of_silva
     4 => :text_mark(pick(edit rng, Who.all))
     5 | 6 => :add(pick(edit rng, When.all), any_deed(edit rng))
-    7 => :cancel(any_target(edit rng, model))
-    8 | 9 => :change(any_target(edit rng, model), any_goal(edit rng))
-    10 => :mark_on_silva(pick(edit rng, starts))
+    7..=9 => {
+      sort = pick(edit rng, Sort.all)
+      :cancel(sort, pick(edit rng, sort.keywords), any_target(edit rng, model, sort))
+    }
+    10 | 11 => :change(any_target(edit rng, model, :goal), any_goal(edit rng))
+    12 => :mark_on_silva(pick(edit rng, starts))
     else => :report(any_deed(edit rng))
   }
 }

@@ -13,7 +13,9 @@ data Sections {
   goals: List<Row> = [],
   canceled_goals: List<Row> = [],
   cards: List<Row> = [],
+  canceled_cards: List<Row> = [],
   substitutions: List<Row> = [],
+  canceled_substitutions: List<Row> = [],
   booked: Set<Player> = Set(),
   sent_off: Set<Player> = Set(),
 }
@@ -25,7 +27,9 @@ pub fn write(account: Account, teams: Teams, flagged: [MatchTime]) -> List<Text>
   rows += section("Goals", sections.goals, teams)
   rows += section("Canceled goals", sections.canceled_goals, teams)
   rows += section("Cards", sections.cards, teams)
+  rows += section("Canceled cards", sections.canceled_cards, teams)
   rows += section("Substitutions", sections.substitutions, teams)
+  rows += section("Canceled substitutions", sections.canceled_substitutions, teams)
   if not flagged.is_empty() {
     rows += ["", "Flagged lines: {flagged.map(time => "{time}").join(", ")}"]
   }
@@ -38,19 +42,26 @@ fn result_line(account: Account, teams: Teams) -> Text {
   if account.half_time_score() is some(score) { "{line} (half-time {score})" } else { line }
 }
 
-spec type Section = goals | canceled_goals | cards | substitutions
+spec type Section =
+  | goals
+  | canceled_goals
+  | cards
+  | canceled_cards
+  | substitutions
+  | canceled_substitutions
 
 // The section and the team that a part of a line has to be listed under.
 spec fn heading_for(part: Part) -> (Section, Side)? {
   :event(event) = part else return none
+  stands = event.canceled_at is none
   match event.action {
     :goal(credit) => {
       is_for_home = (credit.scorer.side == :home) != credit.is_own_goal
       side: Side = if is_for_home { :home } else { :away }
-      (if event.canceled_at is none { :goals } else { :canceled_goals }, side)
+      (if stands { :goals } else { :canceled_goals }, side)
     }
-    :card(_, player) => (:cards, player.side)
-    :substitution(on, _) => (:substitutions, on.side)
+    :card(_, player) => (if stands { :cards } else { :canceled_cards }, player.side)
+    :substitution(on, _) => (if stands { :substitutions } else { :canceled_substitutions }, on.side)
   }
 }
 
@@ -67,7 +78,9 @@ spec fn Sections.listed(self, wanted: Section) -> [(MatchTime, Side)] {
     :goals => @goals
     :canceled_goals => @canceled_goals
     :cards => @cards
+    :canceled_cards => @canceled_cards
     :substitutions => @substitutions
+    :canceled_substitutions => @canceled_substitutions
   }
 
   rows.map(row => (row.time, row.side))
@@ -122,13 +135,11 @@ fn Sections.add_line(edit self, line: Line) {
     stands = event.canceled_at is none
     match event.action {
       :goal(credit) => @add_goal(line.time, credit, stands)
-      :card(card, player) => @add_card(line.time, card, player)
+      :card(card, player) if stands => @add_card(line.time, card, player)
+      :card(card, player) => @canceled_cards.push(card_row(line.time, player, card.name))
       :substitution(on, _) => {
-        @substitutions.push(Row {
-          time: line.time,
-          side: on.side,
-          text: event.action.player_names(),
-        })
+        row = Row { time: line.time, side: on.side, text: event.action.player_names() }
+        if stands { @substitutions.push(row) } else { @canceled_substitutions.push(row) }
       }
     }
   }
@@ -145,7 +156,11 @@ fn Sections.add_card(edit self, time: MatchTime, card: Card, player: Player) {
   is_second_yellow = card == :yellow and not @booked.add(player) and not @sent_off.has(player)
   if card == :red or is_second_yellow { @sent_off.add(player) }
   kind = if is_second_yellow { "second yellow, sent off" } else { card.name }
-  @cards.push(Row { time, side: player.side, text: "{player.name.text} ({kind})" })
+  @cards.push(card_row(time, player, kind))
+}
+
+fn card_row(time: MatchTime, player: Player, kind: Str) -> Row {
+  Row { time, side: player.side, text: "{player.name.text} ({kind})" }
 }
 
 fn section(title: Str, rows: [Row], teams: Teams) -> List<Text> {
