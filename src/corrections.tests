@@ -94,14 +94,14 @@ test "a correction that can't be read is a mistake" {
     `9 {cancel 10}`,
     `20 {cancel Okafor}`,
     `20 {cancel 10#0}`,
-    `20 {change 10 to red: Okafor}`,
+    `20 {change 10 to card: Okafor}`,
     `20 {cancel 10: Okafor}`,
   ])
     == [
       "7: an entry at 9' can't correct 10', which is later",
       `8: expected a time such as 12', 45+2', HT or FT, but found "okafor"`,
       `9: expected a goal such as 12 or 12#2, but found "10#0"`,
-      `10: {change 10 to red: Okafor} isn't a mark`,
+      `10: {change 10 to card: Okafor} isn't a mark`,
       `11: {cancel 10: Okafor} isn't a mark`,
     ]
 }

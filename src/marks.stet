@@ -101,7 +101,7 @@ fn read_mark(mark: Str, teams: Teams, now: MatchTime) -> Piece? {
     (["cancel", "card", which], none) => read_cancel(:card, which, now)
     (["cancel", "sub", which], none) => read_cancel(:substitution, which, now)
     (["change", which, "to", ..], some(who)) => {
-      action = Action.goal(try read_credit(keywords[3..], who, teams))
+      action = try read_action(keywords[3..], who, teams)
       :correction(:change(read_reference(action.kind(), which, now), action))
     }
     (["add", time_text, ..], some(who)) => {
@@ -122,17 +122,11 @@ fn read_cancel(kind: Kind, which: Str, now: MatchTime) -> Piece {
 
 fn read_action(keywords: [Str], who: Str, teams: Teams) -> Action? {
   match keywords {
+    ["goal"] => :goal(Credit { scorer: teams.resolve(who), is_own_goal: false })
+    ["own", "goal"] => :goal(Credit { scorer: teams.resolve(who), is_own_goal: true })
     ["yellow"] => :card(:yellow, teams.resolve(who))
     ["red"] => :card(:red, teams.resolve(who))
     ["sub"] => read_substitution(who, teams)
-    else => :goal(try read_credit(keywords, who, teams))
-  }
-}
-
-fn read_credit(keywords: [Str], who: Str, teams: Teams) -> Credit? {
-  match keywords {
-    ["goal"] => Credit { scorer: teams.resolve(who), is_own_goal: false }
-    ["own", "goal"] => Credit { scorer: teams.resolve(who), is_own_goal: true }
     else => none
   }
 }

@@ -166,7 +166,7 @@ fn Model.type_in(edit self, row: Int, phrase: Phrase) {
       if deed == former { fail Refused.inapplicable("that's already {deed.credit()}") }
       @facts[at].deed = deed
       @facts[at].notes.push("Changed at {now.text} from {former.credit()} to {deed.credit()}.")
-      @note_correction(row, deed.names(), [former.who, deed.who])
+      @note_correction(row, deed.names(), former.players() + deed.players())
     }
     :mark_on_silva(_) => {
       fail Refused.unreadable(`"Silva" could be Marco Silva (Town 9) or Rui Silva (Park Rovers 9)`)
@@ -392,10 +392,6 @@ fn listing(fact: Fact, past: [Fact]) -> (Text, Text) {
 
 fn pick<T: Copy>(edit rng: Rng, choices: [T]) -> T { choices[rng.below(choices.size)] }
 
-fn any_goal(edit rng: Rng) -> Deed {
-  Deed { act: pick(edit rng, [Act.goal, :own_goal]), who: pick(edit rng, Who.all) }
-}
-
 fn any_deed(edit rng: Rng) -> Deed {
   who = pick(edit rng, Who.all)
   teammate = pick(edit rng, Who.all.filter(other => other.is_home == who.is_home and other != who))
@@ -414,9 +410,17 @@ fn any_target(edit rng: Rng, model: Model, sort: Sort) -> Target {
 
 fn any_phrase(edit rng: Rng, model: Model) -> Phrase {
   starts: List<Text> = [
-    "goal:", "own goal:", "yellow:", "red:", "sub: Park for", "add 9 goal:", "change 9 to goal:",
+    "goal:",
+    "own goal:",
+    "yellow:",
+    "red:",
+    "sub: Park for",
+    "add 9 goal:",
+    "change 9 to goal:",
+    "change 9 to red:",
+    "change 9 to sub: Park for",
   ]
-  match rng.below(16) {
+  match rng.below(19) {
     0 => :score
     1 | 2 => :mention(pick(edit rng, Who.all))
     3 => :mention_of_silva
@@ -426,8 +430,11 @@ fn any_phrase(edit rng: Rng, model: Model) -> Phrase {
       sort = pick(edit rng, Sort.all)
       :cancel(sort, pick(edit rng, sort.keywords), any_target(edit rng, model, sort))
     }
-    10 | 11 => :change(any_target(edit rng, model, :goal), any_goal(edit rng))
-    12 => :mark_on_silva(pick(edit rng, starts))
+    10..=13 => {
+      deed = any_deed(edit rng)
+      :change(any_target(edit rng, model, sort_of(deed.act)), deed)
+    }
+    14 => :mark_on_silva(pick(edit rng, starts))
     else => :report(any_deed(edit rng))
   }
 }

@@ -6,6 +6,8 @@ const every_mark = """
   45+2 \{own goal: 9 (Rovers)} \{yellow: Müller} \{red: 5}
   HT \{sub: Park for Ashby}
   50 \{change 3#1 to own goal: Novak} \{cancel 45+2} \{add 30 goal: Okafor}
+  55 \{change 45+2#2 to yellow: 5} \{cancel card 45+2#1}
+  56 \{change HT to sub: 14 for 7} \{cancel sub HT}
   """
 
 test "damaged input gives a report or a refusal" (edits: List<(u16, u8)>, removed: u16) {
