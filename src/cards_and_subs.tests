@@ -359,3 +359,26 @@ test "a change's new names are checked as in any mark" {
       "10: Jin Park (Town 12) can't come on for Jin Park (Town 12)",
     ]
 }
+
+test "yellows and reds are numbered together, and listed if the number is left out" {
+  expect mistakes_in([
+    `40 {yellow: Novak} and {red: Ashby} square up.`,
+    `43 {cancel card 40} is overturned.`,
+  ])
+    == [
+      "8: 2 cards were reported at 40', so say which, as in 40'#2: "
+        + "#1 is Ed Novak's yellow card, #2 is Tom Ashby's red card",
+    ]
+}
+
+test "the list has each event's current players, and includes added and canceled ones" {
+  expect mistakes_in([
+    `61 {sub: Park for Ashby}`,
+    `62 {add 61 sub: O'Neil for Novak} {cancel sub 61#2} {change 61#1 to sub: Park for Okafor}`,
+    `63 {change 61 to sub: Park for Ashby}`,
+  ])
+    == [
+      "9: 2 substitutions were reported at 61', so say which, as in 61'#2: "
+        + "#1 is Jin Park for Ben Okafor, #2 is Sean O'Neil for Ed Novak (canceled)",
+    ]
+}

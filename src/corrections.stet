@@ -214,7 +214,7 @@ fn Draft.standing_event(self, kind: Kind, reference: Reference) -> Place {
   places = @places.get(Series { kind, time: reference.time })
     else fail Problem { message: "no {kind.name} at {reference.time} has been reported so far" }
 
-  place = choose(places, kind, reference)
+  place = @choose(places, kind, reference)
   if @event_at(place).canceled_at is some(time) {
     fail Problem { message: "the {kind.name} at {reference.time} was already canceled at {time}" }
   }
@@ -228,7 +228,7 @@ fn Draft.event_at(self, place: Place) -> edit Event {
 }
 
 // Picks one of the events of this kind that were reported at the reference's time.
-fn choose(places: [Place], kind: Kind, reference: Reference) -> Place {
+fn Draft.choose(self, places: [Place], kind: Kind, reference: Reference) -> Place {
   claim match reference.number {
     some(number) => if number <= places.size {
       succeeds and result == places[number - 1]
@@ -242,11 +242,23 @@ fn choose(places: [Place], kind: Kind, reference: Reference) -> Place {
     if places.size == 1 { return places[0] }
     fail Problem {
       message: "{places.size} {kind.name}s were reported at {reference.time}, "
-        + "so say which, as in {reference.time}#2",
+        + "so say which, as in {reference.time}#2: {@numbered(places)}",
     }
   }
 
   places.get(number - 1) else fail Problem {
     message: "no {kind.name} at {reference.time}#{number} has been reported so far",
   }
+}
+
+// Lists a series' events as they now are, for the reporter to choose from.
+fn Draft.numbered(self, places: [Place]) -> Text {
+  var items = List<Text>()
+  for at, place in places {
+    event = @event_at(place)
+    suffix = if event.canceled_at is none { "" } else { " (canceled)" }
+    items.push("#{at + 1} is {event.action}{suffix}")
+  }
+
+  items.join(", ")
 }

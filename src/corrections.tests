@@ -78,12 +78,14 @@ test "a correction that can't be applied is a mistake" {
   ])
     == [
       "7: no goal at 10' has been reported so far",
-      "9: 2 goals were reported at 10', so say which, as in 10'#2",
+      "9: 2 goals were reported at 10', so say which, as in 10'#2: "
+        + "#1 is Ben Okafor's goal, #2 is Ed Novak's goal",
       "10: no goal at 10'#3 has been reported so far",
       "11: that's already Ben Okafor's goal",
       "13: the goal at 10' was already canceled at 21'",
       "14: the goal at 10' was already canceled at 21'",
-      "15: 2 goals were reported at 10', so say which, as in 10'#2",
+      "15: 2 goals were reported at 10', so say which, as in 10'#2: "
+        + "#1 is Ben Okafor's goal (canceled), #2 is Ed Novak's goal",
       "17: no goal at 45' has been reported so far",
       "17: no goal at 46' has been reported so far",
     ]

@@ -225,8 +225,14 @@ fn Model.standing_fact(self, sort: Sort, target: Target, now: When) -> Int {
   }
 
   if reported.size > 1 and target.number is none {
+    var list = ""
+    for index, at in reported {
+      list.add("{if index == 0 { ":" } else { "," }} #{index + 1} is {@facts[at].deed.credit()}")
+      if @facts[at].canceled_at is not none { list.add(" (canceled)") }
+    }
+
     fail Refused.inapplicable(
-      "{reported.size} {sort.noun}s were reported at {time}, so say which, as in {time}#2"
+      "{reported.size} {sort.noun}s were reported at {time}, so say which, as in {time}#2{list}"
     )
   }
 
