@@ -149,7 +149,7 @@ fn Draft.correct(edit self, line: Size, correction: Correction) {
     }
     :add(time, action) => {
       added = @start_line(Line { time, parts: [], added_at: now })
-      @add_part(added, :event(Event { action }))
+      @add_part(added, Part.reporting(action))
       @add_words(line, action.player_names(), action.players())
     }
   }

@@ -1,5 +1,5 @@
 // A line of the account, as it stands once the corrections are applied.
-import ./events { Event }
+import ./events { Action, Event }
 import ./match_time { MatchTime }
 import ./teams { Player }
 
@@ -7,7 +7,10 @@ pub type Part =
   | prose(Text)     // The reporter's own words.
   | verbatim(Text)  // Words that stand in for a mark, which aren't searched for names.
   | score
-  | event(Event)
+  | event(Box<Event>)  // Most parts are words, which would take as much room as an unboxed event.
+
+// The part for an event as it was first reported.
+pub fn Part.reporting(action: Action) -> Part { :event(Box.of(Event { action })) }
 
 pub data Line {
   time: MatchTime,

@@ -109,9 +109,9 @@ fn read_mark(mark: Str, teams: Teams, now: MatchTime) -> Piece? {
       time = read_past_time(time_text, now)
 
       // What happened at the entry's own time belongs on its line, and counts in its score.
-      if time == now { :part(:event(Event { action })) } else { :correction(:add(time, action)) }
+      if time == now { :part(Part.reporting(action)) } else { :correction(:add(time, action)) }
     }
-    (_, some(who)) => :part(:event(Event { action: try read_action(keywords, who, teams) }))
+    (_, some(who)) => :part(Part.reporting(try read_action(keywords, who, teams)))
     else => none
   }
 }
