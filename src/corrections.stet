@@ -12,7 +12,8 @@ import ./replay {
   after_entries, after_piece, after_pieces, event_in, events_of, events_in, events_on, is_of_kind,
   named,
 }
-import ./teams { Player }
+import ./scoring
+import ./teams { Player, Side }
 
 data Place { line: Size, part: Size }
 
@@ -137,6 +138,11 @@ fn Draft.correct(edit self, line: Size, correction: Correction) {
     (old self).corrected(line, correction, correction.series()) is none
   }
 
+  // Only a correction to a goal changes what any line adds to the score.
+  claim if correction is not :add(_, _) and correction.series().kind != :goal {
+    have_same_scores(old @lines, @lines)
+  }
+
   now = @lines[line].time
   match correction {
     :cancel(kind, reference) => {
@@ -161,6 +167,7 @@ fn Draft.add_words(edit self, line: Size, words: Str, players: [Player]) {
   claim @is_indexed() and have_same_times(old @lines, @lines)
   claim @outline() == with_shape((old self).outline(), line, :verbatim)
   claim every series: Series { events_of(@lines, series) == events_of(old @lines, series) }
+  claim have_same_scores(old @lines, @lines)
 
   @add_part(line, :verbatim(words))
   spec before = self
@@ -172,6 +179,7 @@ fn Draft.add_words(edit self, line: Size, words: Str, players: [Player]) {
 fn Draft.cancel(edit self, kind: Kind, reference: Reference, now: MatchTime) -> Action {
   proved require @is_indexed()
   claim is_outcome(old self, self, :cancel(kind, reference), now, succeeds)
+  claim kind == :goal or have_same_scores(old @lines, @lines)
   claim @outline() == (old self).outline()
 
   place = @standing_event(kind, reference)
@@ -186,6 +194,7 @@ fn Draft.cancel(edit self, kind: Kind, reference: Reference, now: MatchTime) -> 
 fn Draft.change(edit self, reference: Reference, action: Action, now: MatchTime) -> Action {
   proved require @is_indexed()
   claim is_outcome(old self, self, :change(reference, action), now, succeeds)
+  claim action is :goal(_) or have_same_scores(old @lines, @lines)
   claim @outline() == (old self).outline()
 
   place = @standing_event(action.kind(), reference)

@@ -26,6 +26,9 @@ pub Action is Shown {
 }
 
 pub fn Action.kind(self) -> Kind {
+  // The claims about corrections rely on this to keep the series apart.
+  claim (result == :goal) == (self is :goal(_)) and (result == :card) == (self is :card(_, _))
+
   match self {
     :goal(_) => :goal
     :card(_, _) => :card

@@ -1,5 +1,5 @@
 // Who is on the field, as the events of a match change that.
-import ./events { Card }
+import ./events { Action, Card }
 import ./lines { Line, Part }
 import ./match_time { MatchTime }
 import ./teams { Player }
@@ -16,8 +16,11 @@ pub data Involvement { player: Player, role: Role, stands: Bool }
 
 pub spec fn roles_in(part: Part) -> [Involvement] {
   :event(event) = part else return []
-  stands = event.canceled_at is none
-  match event.action {
+  roles_for(event.action, stands: event.canceled_at is none)
+}
+
+spec fn roles_for(action: Action, stands: Bool) -> [Involvement] {
+  match action {
     :goal(credit) => [Involvement { player: credit.scorer, role: :scores, stands }]
     :card(card, player) => [Involvement { player, role: :is_shown(card), stands }]
     :substitution(on, off) => [
@@ -125,6 +128,57 @@ pub spec fn Status.after_roles(
 pub spec fn status_after(player: Player, lines: [Line]) -> Status {
   last = lines.last() else return status_at_kickoff(player)
   status_after(player, lines[..lines.size - 1]).after_roles(player, roles_on(last), last.time)
+}
+
+// What a reporter who got everything right at first would have marked in place of this part.
+spec fn standing_action(part: Part) -> [Action] {
+  if part is :event(event) and event.canceled_at is none { [event.action] } else { [] }
+}
+
+spec fn standing_actions(line: Line) -> [Action] {
+  line.parts.flat_map(part => standing_action(part))
+}
+
+// Who is on the field and who is booked depends on the standing events alone, as they now are. So
+// it's the same if the lines are retyped without the canceled ones, and with no history of changes.
+pub proof fn corrections_leave_no_trace(player: Player, lines: [Line], retyped: [Line]) {
+  require retyped.size == lines.size
+  require every at, line in lines {
+    retyped[at].time == line.time and standing_actions(retyped[at]) == standing_actions(line)
+  }
+
+  claim status_after(player, lines) == status_after(player, retyped)
+
+  if lines.size > 0 {
+    last = lines.size - 1
+    corrections_leave_no_trace(player, lines[..last], retyped[..last])
+    before = status_after(player, lines[..last])
+    canceled_roles_do_nothing(before, player, roles_on(lines[last]), lines[last].time)
+    canceled_roles_do_nothing(before, player, roles_on(retyped[last]), lines[last].time)
+    standing_roles_follow_from_actions(lines[last].parts)
+    standing_roles_follow_from_actions(retyped[last].parts)
+  }
+}
+
+proof fn canceled_roles_do_nothing(
+  status: Status,
+  player: Player,
+  played: [Involvement],
+  time: MatchTime,
+) {
+  claim status.after_roles(player, played, time)
+    == status.after_roles(player, played.filter(each => each.stands), time)
+
+  if played.size > 0 {
+    canceled_roles_do_nothing(status, player, played[..played.size - 1], time)
+  }
+}
+
+proof fn standing_roles_follow_from_actions(parts: [Part]) {
+  claim parts.flat_map(part => roles_in(part)).filter(each => each.stands)
+    == parts.flat_map(part => standing_action(part)).flat_map(action => roles_for(action, true))
+
+  if parts.size > 0 { standing_roles_follow_from_actions(parts[..parts.size - 1]) }
 }
 
 pub type Field { statuses: Map<Player, Status> }

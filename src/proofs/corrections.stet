@@ -210,6 +210,15 @@ spec fn have_same_times(before: [Line], after: [Line]) -> Bool {
   after.size == before.size and every at, line in after { line.time == before[at].time }
 }
 
+// Each line adds as many goals to each side's score in both lists.
+spec fn have_same_scores(before: [Line], after: [Line]) -> Bool {
+  after.size == before.size and every at, line in after {
+    every side: Side {
+      scoring.goals_in(line.parts, side) == scoring.goals_in(before[at].parts, side)
+    }
+  }
+}
+
 // What the events of the series have to be after a correction that's written in this line.
 spec fn Draft.corrected(
   self,
