@@ -154,9 +154,11 @@ pub proof fn corrections_leave_no_trace(player: Player, lines: [Line], retyped: 
     corrections_leave_no_trace(player, lines[..last], retyped[..last])
     before = status_after(player, lines[..last])
     canceled_roles_do_nothing(before, player, roles_on(lines[last]), lines[last].time)
-    canceled_roles_do_nothing(before, player, roles_on(retyped[last]), lines[last].time)
     standing_roles_follow_from_actions(lines[last].parts)
-    standing_roles_follow_from_actions(retyped[last].parts)
+
+    // The retyped line comes down to the same standing actions, by the same two steps.
+    canceled_roles_do_nothing(before, player, roles_on(retyped[last]), lines[last].time)
+    standing_roles_follow_from_actions(retyped[last].parts)  // So both have the same roles.
   }
 }
 

@@ -167,7 +167,6 @@ proof fn editing_keeps_the_places(
   part = after[edited.line].parts[edited.part]
   editing_a_line(before, after, edited.line, series)
   replacing_a_part(parts, edited.part, part, series.kind)
-  prove events_on(after[edited.line], series).size == events_on(before[edited.line], series).size
   prove every index, place in places { holds_event(after, place, series, index) } by {
     keeps_event(before, after, edited.line, place, series, index)
   }
