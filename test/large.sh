@@ -15,3 +15,26 @@ awk 'BEGIN {
 "$PROGRAM" in > out
 grep -qxF 'Summary: Harbour Town 20000-0 Millbrook Rovers (half-time 11000-0)' out
 test "$(grep -c 'was canceled at FT' out)" = 20000
+
+# Then as many again, with 20,000 cards and 20,000 substitutions, which are all changed. All but the
+# last of each are then canceled, so nobody is sent off.
+grep -E '^(home|away|starting|bench):' "$(dirname "$0")/../examples/derby.txt" > in
+awk 'BEGIN {
+  for (i = 0; i < 20000; i++) {
+    minute = 80 - i % 80
+    which = minute "#" (int(i / 80) + 1)
+    print minute " {red: Novak} fouls Tanaka, and it is {sub: Park for Ashby}."
+    print "FT {change " which " to yellow: Haddad} {change " which " to sub: de Jong for Okafor}"
+    if (i < 19999) print "FT {cancel card " which "} {cancel sub " which "}"
+  }
+}' >> in
+
+"$PROGRAM" in > out
+test "$(grep -c 'Changed at FT' out)" = 40000
+test "$(grep -c 'was canceled at FT' out)" = 39998
+test "$(grep -c 'sent off' out)" = 0
+test "$(sed -n '/^Cards$/,/^$/p; /^Substitutions$/,/^$/p' out)" = "Cards
+     1'  Harbour Town      Omar Haddad (yellow)
+
+Substitutions
+     1'  Harbour Town      Luuk de Jong for Ben Okafor"
