@@ -67,13 +67,24 @@ is optional. A break may be in upper or lower case, and none is required.
 | `{goal: Okafor}`, `{own goal: Ashby}` | a goal | the player's full name |
 | `{yellow: Novak}`, `{red: Novak}` | a card | the player's full name |
 | `{sub: Park for Ashby}` | Park comes on, and Ashby goes off | Jin Park for Tom Ashby |
-| `{cancel 12}` | the goal at 12' never counted | Ben Okafor's goal |
-| `{change 12 to goal: Ashby}`, `{change 12 to own goal: Novak}` | it has another scorer | the new scorer |
+| `{cancel 12}`, `{cancel goal 12}` | the goal at 12' never counted | Ben Okafor's goal |
+| `{cancel card 40}` | the card at 40' books or dismisses nobody | Tom Ashby's red card |
+| `{cancel sub 61}` | the substitution at 61' never happened | Jin Park for Tom Ashby |
+| `{change 12 to goal: Ashby}`, `{change 12 to own goal: Novak}` | the goal has another scorer | the new scorer |
+| `{change 40 to yellow: Ashby}`, `{change 40 to red: Novak}` | the card has another color or player | the new player |
+| `{change 61 to sub: Park for Okafor}` | the substitution has other players | Jin Park for Ben Okafor |
 | `{add 38 yellow: Novak}` | a goal, card or substitution at 38' was missed | the names, and a new line at 38' |
 | `{text: Victoria Park}` | these words aren't a player's name | Victoria Park |
 
-If a minute has several goals, `12#2` is the second one that was typed. An entry that was missed
-altogether can simply be typed late, with its own time, within the first of the limits below.
+At each time, goals, cards and substitutions are numbered separately, in the order of their typing,
+so `{cancel sub 61#2}` names the second substitution at 61'. Yellows and reds count together. Added
+events get numbers, and canceled ones keep theirs. If a time has several of a kind, leaving out the
+number is a mistake, whose message lists them.
+
+A correction holds from the event's own time, so flags and second yellows can come or go on earlier
+lines. The summary lists canceled goals, cards and substitutions in sections of their own. An entry
+that was missed altogether can simply be typed late, with its own time, within the first of the
+limits below.
 
 A player is named by any words of their name (`Okafor`, `Marco Silva`, `M. Silva`) or by a shirt
 number, and case and accents don't matter. Add the team if that isn't enough: `Silva (Rovers)`,
@@ -88,6 +99,8 @@ were typed, and are flagged if any player that they fit was off the field.
     stoppage time like `90+3`, since a plain `93` is in extra time.
   - An `HT` entry that's typed after one of them. Write `ETHT`, or move the entry up if it's a late
     one for the first break.
+- Each card is corrected by itself. If a second yellow was also marked as a red, canceling either
+  yellow leaves that red standing, so cancel the red too.
 - A mark excuses its player in the whole entry. "{cancel 10} is off. Ashby clears." isn't flagged if
   the goal was Ashby's, even though he has since left the field.
 - A missed event follows what was already typed for its minute. A goal by Park at 60 stays flagged
@@ -103,18 +116,18 @@ The proofs hold for any input on which the code returns. Each is about one stage
 | Stage | Proved | Only tested |
 |-|-|-|
 | Marked names | A name fits a player exactly when its words are in the player's name, in order, and aren't all initials. A name or number is accepted exactly when it fits one player, on the team that's given if there is one, and then means that player. | Splitting a name into words, initials and a team, ignoring case, accents and invisible characters, putting the player in the mark's event, and refusing the file if there's none |
-| Entries | No entry is accepted that corrects a later time, or has `{score}` between two of its goals. An `FT` or `HT` entry is found to be misplaced exactly when it breaks the limit above, and no file with one is accepted. | All the rest of reading the file, including that every line becomes an entry, that a team sheet's notes change nothing, and the mistakes' messages |
-| Corrections | Each entry becomes one line, with its time, prose, `{score}` marks, goals, cards and substitutions in order, and an event that's added at an earlier time gets a line there. Each cancellation or change is made to the goal that it names and no other. They're refused exactly when one doesn't name a single standing goal, or would change nothing. | The words that stand in for a correction or `{text: …}`, whom a correction excuses from flags, a goal's history of changes, and the list of mistakes |
+| Entries | No entry is accepted that corrects a later time, or has `{score}` between two of its goals. An `FT` or `HT` entry is found to be misplaced exactly when it breaks the limit above, and no file with one is accepted. | All the rest of reading the file, including that every line becomes an entry, which event a correction's mark names, that a team sheet's notes change nothing and its parentheses pair up, and the mistakes' messages |
+| Corrections | Each entry becomes one line, with its time, prose, `{score}` marks and events in order, and an event that's added at an earlier time gets a line there. Each cancellation or change is made to the goal, card or substitution that it names and no other. They're refused exactly when one doesn't name a single standing event of its kind, or would change nothing. Canceling or changing a card or substitution never changes what a line adds to the score. | The words that stand in for a correction or `{text: …}`, whom a correction excuses from flags, an event's history of changes, and the list of mistakes |
 | Order | The lines are put in match order, none is lost, and those with the same time keep their order. Each period, with all its added time, comes before the break that ends it, and that break before every later period. | Reading a time |
 | Scores | A line's score is the goals that still stand on it and above it, with own goals counted for the other side, and it never goes down. The last line at a break has the standing goals up to and including that break, and none after it. The result counts all the lines. The half-time score counts those up to and including HT, and is given exactly when there's a line at HT or later. | Printing each score on its own line |
-| Flags | A line is flagged exactly when one of its events has a player who was out of place, or an unmarked name that was found in it fits a player who was off the field and isn't in its marks. Out of place means off the field, or for a player who comes on, not an unused substitute. The one exception is a red card for a booked player in the minute of their dismissal, which is excused. Players are followed through every substitution and card, and nobody who is sent off returns. | Finding the unmarked names in a sentence, and which players the flags name |
-| Summary | Each event has one row, in match order, in the right section and with its time and team. Each team has as many rows of goals as the result gives it. Each line that has a flag is among the flagged lines once. | The names and notes in the rows, and the sections' titles |
+| Flags | A line is flagged exactly when one of its events, even a canceled one, has a player who was out of place, or an unmarked name that was found in it fits a player who was off the field and isn't in its marks. Out of place means off the field, or for a player who comes on, not an unused substitute. The one exception is a red card for a booked player in the minute of their dismissal, which is excused. Players are followed through every standing substitution and card, and nobody who is sent off returns. Who is on the field and who is booked are the same as if each line had only its standing events, as they now are. | Finding the unmarked names in a sentence, and which players the flags name |
+| Summary | Each event has one row, in match order, in the right section and with its time and team. Each team has as many rows of goals as the result gives it. Each line that has a flag is among the flagged lines once. | The names and notes in the rows, including which cards are second yellows, and the sections' titles |
 
 Passing each stage's answer on to the next, the printed text and the exit codes are only tested too.
 
 Besides examples, src/model.tests compares the whole account, the summary and the list of mistakes
 with a plain model, on generated matches. Those have several marks and names on a line, corrections
-at any time, names that fit two players, and breaks and corrections that have to be refused.
-test/large.sh runs 60,000 entries through the built program. The model's matches all have the same
-team sheets, so notes and other spellings of names are only tried in the tests of sheets, names,
-teams, marks, mentions and flags.
+of every kind at any time, names that fit two players, and breaks and corrections that have to be
+refused. test/large.sh runs two files of 60,000 entries through the built program. The model's
+matches all have the same team sheets, so notes and other spellings of names are only tried in the
+tests of sheets, names, teams, marks, mentions and flags.
