@@ -30,8 +30,8 @@ None.
   and a time that isn't later than its own entry's.
 - A correction holds from the event's own time, even on lines before the correcting entry, so flags
   can appear as well as go. A changed event keeps its kind, its time and its place.
-- It's a mistake to correct a canceled event, or to change an event to what it already is. A canceled
-  event keeps its `#` number, and `{add …}` restores it as a new event.
+- It's a mistake to correct a canceled event, or to change an event to what it already is. A
+  canceled event keeps its `#` number, and `{add …}` restores it as a new event.
 - It's a mistake to leave out the number if the time has several events of that kind, even if only
   one still stands. The message lists each as it now is, with its number and any cancellation.
 - A canceled event's own line is still checked for flags, as if the event were about to happen. Its
