@@ -17,6 +17,9 @@ None.
 8. At every line, who is on the field and who is booked are as if the standing cards and
    substitutions had been typed right at first, and the canceled ones never.
 9. Canceling or changing a card or substitution never changes a score.
+10. A mark that's accepted with a nickname gives the same account as one with that player's shirt
+    number and team.
+11. The account has a nickname only where the reporter's own words have it.
 
 ## Other rules
 - Entries with the same time stay in the order of their typing, and their events happen in that
@@ -49,6 +52,15 @@ None.
   but more notes are part of the name. A player whose parentheses don't pair up is a mistake.
 - In a mark, a letter beside a longer word is an initial even with no period, as in `M Silva`.
 - Invisible characters in a name are ignored, and so is which kind of apostrophe or hyphen it has.
+- A nickname has only letters, digits and apostrophes, so `CR7` is one. `Jay-Jay` is two words, as it
+  is in a name, and is a mistake. So is `Tank.`, with its period.
+- Notes may stand before a nickname's `=` too. An `=` inside parentheses starts no nickname.
+- A nickname may also be another player's nickname or name. It then fits both, so rule 3 refuses a
+  mark that doesn't tell them apart. A flag quotes it from the sentence, as it does any shared name.
+- A nickname joins only a name that fits by itself, so `Zé S.` is no name. Without a mark, only a
+  space joins them, and a nickname in lower case is never found, even if the sheet has it so.
+- With the nickname `Z`, a mark's `Z Silva` fits by the nickname as well as by an initial, and its
+  `Z. Silva` only by an initial. Without a mark, `Z` is found as any name of one letter is.
 - A team in parentheses that fits both teams rules nobody out. That includes `(home)` when the
   away team's name has that word, as Home Farm's does.
 - A substitution between two teams, or of a player for themselves, is a mistake.
