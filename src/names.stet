@@ -52,7 +52,7 @@ pub fn as_it_looks(text: Str) -> Text {
   plain
 }
 
-fn is_word_char(c: Char) -> Bool {
+pub fn is_word_char(c: Char) -> Bool {
   unicode.is_letter(c)
     or unicode.is_digit(c)
     or unicode.category(c) is :nonspacing_mark | :spacing_mark

@@ -1,6 +1,7 @@
 // Reads the team sheets at the top of a match file.
 import unicode
 import ./mistakes { Problem }
+import ./nicknames { Nickname }
 import ./teams { Name, Player, Side, Teams }
 
 pub type Heading = home | away | starting | bench
@@ -66,20 +67,42 @@ fn Sheets.add_players(edit self, list: Str, is_starter: Bool) {
 }
 
 fn read_player(item: Str, side: Side, is_starter: Bool) -> Player {
+  (listed, after_equals) = cut_at_equals(item)
+
   // The list was split at its commas, so one inside a note leaves the note open.
   if not parentheses_pair_up(item) {
+    part = if after_equals is none { "a note" } else { "a nickname or a note" }
     fail Problem {
-      message: "the parentheses in \"{item}\" don't pair up, and a note can't have a comma",
+      message: "the parentheses in \"{item}\" don't pair up, and {part} can't have a comma",
     }
   }
 
-  (digits, rest) = item.cut(' ')
+  nickname = after_equals.map(text => read_nickname(text, item))
+  (digits, rest) = listed.cut(' ')
   name = Name(without_notes(rest else ""))
   if digits.parse_digits(10) is some(number) and is_one_name(name) {
-    return Player { side, number, name, is_starter }
+    return Player { side, number, name, nickname, is_starter }
   }
 
   fail Problem { message: "expected a shirt number and a name, but found \"{item}\"" }
+}
+
+// Cuts at the first "=" outside parentheses, since a note may have one of its own.
+fn cut_at_equals(item: Str) -> (Str, Str?) {
+  var depth = 0
+  for at, byte in item.bytes {
+    if byte == '(' { depth += 1 }
+    if byte == ')' { depth -= 1 }
+    if byte == '=' and depth == 0 { return (item[..at].trim_end(), item[at + 1..]) }
+  }
+
+  (item, none)
+}
+
+fn read_nickname(text: Str, item: Str) -> Nickname {
+  nicknames.read(without_notes(text)) else fail Problem {
+    message: "the nickname in \"{item}\" has to be one word that begins with a letter",
+  }
 }
 
 fn parentheses_pair_up(text: Str) -> Bool {

@@ -106,6 +106,59 @@ test "a note doesn't stand in for a comma" {
   expect mistakes_in("home: Town\nstarting: {list}") == [Mistake { line_number: 2, message }]
 }
 
+fn listed(item: Str) -> Player { read_player(item, :home, is_starter: true) }
+
+test "a nickname is no part of the name, however it's spaced and wherever the notes are" {
+  notes = ["", " (c)", "(GK) (fee = 5)"]
+  nickname = each("Tank", "tank", "Zé", "Ze\u{301}", "CR7", "Z", "D’Art", "탱크", "\u{200b} Tank")
+  player = listed("4 Tom Ashby{each(notes)}{each("=", " =", "= ", " = ")}{nickname}{each(notes)}")
+  expect player.nickname is not none
+  expect player == Player { ..listed("4 Tom Ashby"), nickname: nicknames.read(nickname) }
+}
+
+test "anything but one word that begins with a letter is a mistake after =" {
+  wrong = each(
+    "",
+    " (c)",
+    "\u{200b}",
+    " 7",
+    " 7up",
+    " Little Spark",
+    " Jay-Jay",
+    " Tank = Bull",
+    "=Tank",
+    " Tank=",
+    " Tank (c) = Bull",
+    " (c) Tank",
+    " 'Tank'",
+    " Tank.",
+    " Tank 7 Ben Okafor",
+  )
+  player = "12 Jin Park ={wrong}"
+  message = "the nickname in \"{player}\" has to be one word that begins with a letter"
+  expect mistakes_in("home: Town\nstarting: 4 Tom Ashby\nbench: {player}, 14 Luuk de Jong")
+    == [Mistake { line_number: 3, message }]
+}
+
+test "the parentheses after a nickname have to pair up too" {
+  player = "4 Tom Ashby = Tank{each(" (c", ")")}"
+  expect listed(player) fails Problem {
+    message: "the parentheses in \"{player}\" don't pair up, "
+      + "and a nickname or a note can't have a comma",
+  }
+}
+
+test "a player with a nickname still needs a number and a name" {
+  player = each("4 = Tank", "4=Tank", "4 (c) = Tank", "= Tank", "Tom Ashby = Tank")
+  message = "expected a shirt number and a name, but found \"{player}\""
+  expect mistakes_in("home: Town\nstarting: {player}") == [Mistake { line_number: 2, message }]
+}
+
+test "a team's name keeps its =, and so do the parentheses inside a player's" {
+  expect report.write("home: Town = Reds\naway: E=MC 2").starts_with("Town = Reds v E=MC 2\n")
+  expect listed("7 Ben (=Benny) Okafor").name.text == "Ben (=Benny) Okafor"
+}
+
 // Each _ is a place for notes.
 const sheets_with_gaps = """
   home: Town (W)
@@ -113,7 +166,7 @@ const sheets_with_gaps = """
   bench: 12 Jin Park_, 14 Luuk de Jong_, 13 김 민수_
   away: Park Rovers
   starting: 5 Ed Novak_, 8 Pelé_, 9 R. Silva_,
-  bench: 15 Sean O'Neil_
+  bench: 15 Sean O'Neil_, 16 Femi Adeyemi_=Ace_
   """
 
 const commentary = """
@@ -137,6 +190,7 @@ fn any_notes(edit rng: Rng, depth: Int) -> Text {
     "Park Rovers",
     "21",
     "age: 19",
+    "fee = Free",
     "Capitão",
     "\{red: 5}",
   ]

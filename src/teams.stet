@@ -1,6 +1,7 @@
 // The two team sheets, and which player a name means.
 import ./mistakes { Problem }
 import ./names { Word }
+import ./nicknames { Nickname }
 
 pub table Side | opponent: Side {
   home         | :away
@@ -11,7 +12,13 @@ pub data Name { text: Text, words: List<Word> }
 
 pub fn Name.new(text: Str) -> Name { Name { text, words: names.words(text) } }
 
-pub data Player { side: Side, number: Int, name: Name, is_starter: Bool }
+pub data Player {
+  side: Side,
+  number: Int,
+  name: Name,
+  nickname: Nickname? = none,
+  is_starter: Bool,
+}
 
 pub data Teams { home: Name, away: Name, players: List<Player> }
 
