@@ -14,8 +14,7 @@ pub fn words(text: Str) -> List<Word> { tokens(text).map(token => token.word) }
 
 // A mark holds nothing but a name, so a letter beside a longer word is an initial even with no
 // period.
-pub fn marked_words(text: Str) -> List<Word> {
-  found = words(text)
+pub fn as_marked(found: [Word]) -> List<Word> {
   if found.all(word => word.key.char_count() <= 1) { return found }
   found.map(word => Word { ..word, is_initial: word.key.char_count() == 1 })
 }

@@ -36,12 +36,17 @@ pub fn Teams.describe(self, player: Player) -> Text {
 
 // How a mark refers to a player, and the sides that the player may be on.
 data Reference { label: Label, sides: List<Side> }
-type Label = number(Int) | name(List<Word>)
+
+// A nickname is looked for in the words as they were typed, where a bare letter isn't an initial.
+type Label = number(Int) | name(marked: List<Word>, typed: List<Word>)
 
 spec fn Reference.could_mean(self, player: Player) -> Bool {
   @sides.has(player.side)
     and (@label == :number(player.number)
-      or (@label is :name(words) and names.could_mean(words, player.name.words)))
+      or (@label is :name(marked, _) and names.could_mean(marked, player.name.words))
+      or (@label is :name(_, typed)
+        and player.nickname is some(nickname)
+        and nickname.could_mean(typed, player.name.words)))
 }
 
 fn Reference.fits(self, player: Player) -> Bool {
@@ -49,11 +54,14 @@ fn Reference.fits(self, player: Player) -> Bool {
 
   @sides.has(player.side) and match @label {
     :number(number) => number == player.number
-    :name(words) => names.fits(words, player.name.words)
+    :name(marked, typed) => {
+      names.fits(marked, player.name.words)
+        or (player.nickname is some(nickname) and nickname.fits_mark(typed, player.name.words))
+    }
   }
 }
 
-// `typed` is a name or a shirt number, and may end with a team, as in "Silva (Rovers)".
+// `typed` is a name, a nickname or a shirt number, and may end with a team, as in "Silva (Rovers)".
 pub fn Teams.resolve(self, typed: Str) -> Player {
   claim if @read_reference(typed) returns reference {
     succeeds == (@players.count(player => reference.could_mean(player)) == 1)
@@ -67,7 +75,7 @@ pub fn Teams.resolve(self, typed: Str) -> Player {
     every other in @players {
       other == result or match typed.parse_digits(10) {
         some(number) => other.number != number
-        none => not names.could_mean(names.marked_words(typed), other.name.words)
+        none => not names.could_mean(names.as_marked(names.words(typed)), other.name.words)
       }
     }
   }
@@ -111,7 +119,8 @@ fn read_label(text: Str) -> Label {
   if text.parse_digits(10) is some(number) {
     :number(number)
   } else {
-    :name(names.marked_words(text))
+    typed = names.words(text)
+    :name(names.as_marked(typed), typed)
   }
 }
 

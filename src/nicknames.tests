@@ -1,0 +1,177 @@
+// These tests run commentary with nicknames through the whole report.
+import ./report
+
+// This takes up five lines, so the first entry is on line 6.
+const team_sheets = """
+  home: Town
+  starting: 4 Tom Ashby = Tank (c), 7 Ben Okafor, 9 Marco Silva=Zé
+  bench: 12 Jin Park = Sparky
+  away: Rovers
+  starting: 5 Ed Novak = Bull, 9 Rui Silva
+  """
+
+fn report_on(entries: [Str], sheets: Str = team_sheets) -> Text {
+  report.write("{sheets}\n{entries.join("\n")}\n")
+}
+
+fn mistakes_in(entries: [Str], sheets: Str = team_sheets) -> List<Text> {
+  _ = report_on(entries, sheets) catch refusal {
+    return refusal.mistakes.map(mistake => "{mistake.line_number}: {mistake.message}")
+  }
+
+  []
+}
+
+test "a nickname in a mark prints its player's full name" {
+  expect report_on([
+    `12 {goal: Tank} heads in. {score}.`,
+    `30 {yellow: bull (Rovers)} is booked.`,
+    `44 {own goal: Ze} slices it in. {score}.`,
+    `60 It's {sub: Sparky for Tank}.`,
+    `70 {goal: Park} scores. {score}.`,
+  ]) == """
+    Town v Rovers
+
+        12'  1-0  Tom Ashby heads in. 1-0.
+        30'  1-0  Ed Novak is booked.
+        44'  1-1  Marco Silva slices it in. 1-1.
+        60'  1-1  It's Jin Park for Tom Ashby.
+        70'  2-1  Jin Park scores. 2-1.
+
+    Summary: Town 2-1 Rovers (half-time 1-1)
+
+    Goals
+        12'  Town    Tom Ashby
+        44'  Rovers  Marco Silva (own goal)
+        70'  Town    Jin Park
+
+    Cards
+        30'  Rovers  Ed Novak (yellow)
+
+    Substitutions
+        60'  Town    Jin Park for Tom Ashby
+
+    """
+}
+
+test "a correction may use a nickname, alone or in front of a name" {
+  expect report_on([
+    `12 {goal: Okafor} scores. {score}.`,
+    `14 It was an own goal by {change 12 to own goal: Bull}.`,
+    `30 {red: Tank} sees a card.`,
+    `32 It's only a yellow for {change 30 to yellow: Tank Ashby}.`,
+    `40 We missed a card for {add 35 yellow: Zé Silva}.`,
+    `42 Tank clears.`,
+  ]) == """
+    Town v Rovers
+
+        12'  1-0  Ed Novak scores. 1-0.
+                  * Changed at 14' from Ben Okafor's goal to Ed Novak's own goal.
+        14'  1-0  It was an own goal by Ed Novak.
+        30'  1-0  Tom Ashby sees a card.
+                  * Changed at 32' from Tom Ashby's red card to Tom Ashby's yellow card.
+        32'  1-0  It's only a yellow for Tom Ashby.
+        35'  1-0  Yellow card: Marco Silva.
+                  * Added at 40'.
+        40'  1-0  We missed a card for Marco Silva.
+        42'  1-0  Tank clears.
+
+    Summary: Town 1-0 Rovers
+
+    Goals
+        12'  Town    Ed Novak (own goal)
+
+    Cards
+        30'  Town    Tom Ashby (yellow)
+        35'  Town    Marco Silva (yellow)
+
+    """
+}
+
+test "an initial doesn't stand for a nickname" {
+  expect mistakes_in([`12 {goal: Z. Silva} scores.`]) == [`6: "Z. Silva" isn't on the team sheets`]
+}
+
+test "a nickname doesn't fit the other team" {
+  expect mistakes_in([`12 {goal: Tank} scores.`, `20 {goal: Tank (Rovers)} scores.`])
+    == [`7: "Tank (Rovers)" isn't on the team sheets`]
+}
+
+test "a nickname of two words, or of none, refuses the file" {
+  entries: List<Str> = [`12 {goal: Okafor} scores.`]
+  rule = "has to be one word that begins with a letter"
+  expect mistakes_in(entries, team_sheets.replace("Sparky", "Little Spark"))
+    == ["3: the nickname in \"12 Jin Park = Little Spark\" {rule}"]
+  expect mistakes_in(entries, team_sheets.replace("Tank ", ""))
+    == ["2: the nickname in \"4 Tom Ashby = (c)\" {rule}"]
+}
+
+test "a marked nickname only comes in front of a name that fits the same player" {
+  typed = each(
+    "Zé Rui",
+    "Tank Silva",
+    "Silva Zé",
+    "Marco Zé Silva",
+    "Zé Zé",
+    "Zé S.",
+    "Zé 9",
+    "Z Silva",
+    "Tan",
+  )
+  expect mistakes_in(["12 \{goal: {typed}}"]) == ["6: \"{typed}\" isn't on the team sheets"]
+}
+
+test "a nickname that fits two players is never guessed" {
+  (listing, name) = each(("Al Orr = ZE", "Al Orr"), ("Zé Orr", "Zé Orr"), ("Al Ze = Ace", "Al Ze"))
+  bench = "bench: 16 {listing}"
+  expect mistakes_in([bench, `12 {goal: Zé}`])
+    == ["7: \"Zé\" could be Marco Silva (Town 9) or {name} (Rovers 16)"]
+  expect report_on([bench, `12 {goal: Zé Silva} {yellow: Zé (Town)} {red: Zé (away)}`])
+    == report_on([bench, `12 {goal: Marco} {yellow: Marco} {red: 16}`])
+}
+
+test "a nickname that's in its own player's name fits just that player" {
+  bench = "bench: 16 Al Orr = Al"
+  expect report_on([bench, "12 \{goal: {each("Al", "Al Orr")}}"])
+    == report_on([bench, `12 {goal: 16}`])
+}
+
+test "a marked nickname of one letter fits unless a period makes it an initial" {
+  bench = "bench: 16 Al Silva = R"
+  expect report_on([bench, `12 {goal: R} {yellow: R Al} {red: R. Silva}`])
+    == report_on([bench, `12 {goal: 16} {yellow: 16} {red: Rui}`])
+  expect mistakes_in([bench, `12 {goal: R Silva}`])
+    == [`7: "R Silva" could be Rui Silva (Rovers 9) or Al Silva (Rovers 16)`]
+}
+
+test "any mark gives the same account with a nickname as with the number and team" {
+  (nickname, number) = each(
+    ("TANK", "4 (Town)"),
+    ("tank (home)", "4 (Town)"),
+    ("Tánk T. Ashby", "4 (Town)"),
+    ("Ze M Silva", "9 (Town)"),
+    ("Zé Marco Silva (Town)", "9 (Town)"),
+    ("Sparky", "12 (Town)"),
+  )
+  entries = `10 {goal: 7} {yellow: 7} {sub: 5 for Rui}`
+    + "\n20 "
+    + each(
+      `{goal: _} {cancel 20}`,
+      `{own goal: _}`,
+      `{yellow: _} {yellow: _}`,
+      `{red: _} {cancel card 20}`,
+      `{sub: _ for 7}`,
+      `{sub: 7 for _}`,
+      `{add 5 red: _}`,
+      `{change 10 to goal: _}`,
+      `{change 10 to red: _}`,
+      `{change 10 to sub: 7 for _}`,
+    )
+    + "\n30 Ashby, Silva and Park wait."
+
+  // These sheets have no nicknames, so none can be in their account.
+  var plain: Text = team_sheets
+  for given in [" = Tank", "=Zé", " = Sparky", " = Bull"] { plain = plain.replace(given, "") }
+  expect report_on([entries.replace("_", nickname)])
+    == report_on([entries.replace("_", number)], plain)
+}
