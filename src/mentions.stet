@@ -1,4 +1,4 @@
-// Finds the players' names that stand in a sentence without a mark.
+// Finds the players' names and nicknames that stand in a sentence without a mark.
 import unicode
 import ./names { Token, Word }
 import ./teams { Name, Player, Teams }
@@ -21,13 +21,18 @@ pub fn find(prose: Str, teams: Teams) -> List<Mention> {
   var mentions = List<Mention>(), at = 0
   while at < tokens.size {
     rest = tokens[at..]
-    length = teams.players.map(player => name_length(rest, player.name)).max() else 0
+    length = teams.players
+        .map(player => max(name_length(rest, player.name), nickname_length(rest, player)))
+        .max()
+      else 0
     team_length = max(name_length(rest, teams.home), name_length(rest, teams.away))
     if length > 0 and length >= team_length {
       words = rest[..length].map(token => token.word)
       mentions.push(Mention {
         text: text_of(rest[..length]),
-        players: teams.players.filter(player => names.fits(words, player.name.words)),
+        players: teams.players.filter(player => {
+          names.fits(words, player.name.words) or nickname_length(rest, player) == length
+        }),
       })
     } else if team_length == 0 and one_letter_name(rest[0], teams) is some(mention) {
       mentions.push(mention)
@@ -50,7 +55,7 @@ fn drop_contractions(edit token: Token, teams: Teams) {
     text = token.text
     ending = contractions.first_where(each => text.last_bytes(each.size).equals_no_case_ascii(each))
       else return
-    if teams.players.any(player => player.name.words.has(token.word)) { return }
+    if teams.players.any(player => is_called(player, token.word)) { return }
     stem = names.tokens(text[..text.size - ending.size])[0]
     token = Token { ..stem, gap: stem.gap + ending + token.gap }
   }
@@ -60,8 +65,29 @@ fn drop_contractions(edit token: Token, teams: Teams) {
 fn one_letter_name(token: Token, teams: Teams) -> Mention? {
   if not token.word.is_initial { return none }
   whole = Word { ..token.word, is_initial: false }
-  players = teams.players.filter(player => player.name.words.has(whole))
+  players = teams.players.filter(player => is_called(player, whole))
   if players.is_empty() { none } else { Mention { text: token.text, players } }
+}
+
+// Whether this is a word of the player's name, or their nickname.
+fn is_called(player: Player, word: Word) -> Bool {
+  player.name.words.has(word) or has_nickname(player, word)
+}
+
+fn has_nickname(player: Player, word: Word) -> Bool {
+  player.nickname is some(nickname) and nickname.matches(word)
+}
+
+// How many tokens from the start of the list are the player's nickname and any name of theirs that
+// follows it, or 0.
+fn nickname_length(tokens: [Token], player: Player) -> Int {
+  if not has_nickname(player, tokens[0].word) or is_lower_case(tokens[0].text) { return 0 }
+  if tokens.size == 1 or tokens[0].gap != " " { return 1 }
+
+  // A name of one letter looks like an initial at the end of a sentence, as in "Over to Ace O."
+  next = tokens[1].word
+  is_one_letter_name = next.is_initial and player.name.words.has(Word { ..next, is_initial: false })
+  1 + max(name_length(tokens[1..], player.name), if is_one_letter_name { 1 } else { 0 })
 }
 
 // The most tokens from the start of the list that fit this name, or 0. The last of them can't be

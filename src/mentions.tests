@@ -1,3 +1,6 @@
+import ./nicknames
+import ./teams { Side }
+
 fn squad() -> Teams {
   full_names: List<Text> = [
     "Marco Silva", "Rui Silva", "Jean-Paul Roux", "Paul Long", "Jin Park", "김 민수", "राम", "रमा",
@@ -12,8 +15,8 @@ fn squad() -> Teams {
 }
 
 // Who each name in the sentence could be.
-fn named_in(prose: Str) -> Text {
-  find(prose, squad())
+fn named_in(prose: Str, teams: Teams = squad()) -> Text {
+  find(prose, teams)
     .map(mention => mention.players.map(player => player.name.text).join(" or "))
     .join("; ")
 }
@@ -138,4 +141,64 @@ test "no English contraction, or pair of them, changes whom a name fits" {
       expect (prose, named_in(prose)) == (prose, Text(sample.named))
     }
   }
+}
+
+fn squad_with(full_name: Str, nickname: Str) -> Teams {
+  player = Player {
+    side: :away,
+    number: 1,
+    name: Name(full_name),
+    nickname: nicknames.read(nickname),
+    is_starter: true,
+  }
+
+  Teams { ..squad(), players: squad().players + [player] }
+}
+
+fn texts_and_numbers(prose: Str, teams: Teams) -> List<(Text, List<(Side, Int)>)> {
+  find(prose, teams)
+    .map(mention => (mention.text, mention.players.map(player => (player.side, player.number))))
+}
+
+test "a nickname is found wherever it would be as a first name" {
+  nickname = each("Zé", "Sa'd", "CR7", "탱크", "Rui", "Eaton", "Long")
+  name = each("Al Silva", "Luuk de Jong", "Kim Min-jae", "Jae O")
+  nicknamed = squad_with(name, nickname)
+  renamed = squad_with("{nickname} {name}", "")
+  for typed in [
+    Text(nickname),
+    unicode.upper(nickname),
+    unicode.lower(nickname),
+    "Long {nickname}",
+  ] {
+    for gap in [" ", "'s ", "'ll ", "'d've ", "'t ", ", ", ". ", "-", " and "] {
+      for next in [
+        "",
+        "runs",
+        name,
+        "Silva",
+        "silva",
+        "A. Silva",
+        "Rui Silva",
+        "de Jong",
+        "O.",
+        "Eaton",
+      ] {
+        prose = "{typed}{gap}{next}"
+        expect (prose, texts_and_numbers(prose, nicknamed))
+          == (prose, texts_and_numbers(prose, renamed))
+      }
+    }
+  }
+}
+
+test "an unmarked initial doesn't stand for a nickname" {
+  expect named_in("Z. Silva", squad_with("Al Silva", "Zé"))
+    == "Marco Silva or Rui Silva or Al Silva"
+  expect named_in("Plan Z.", squad_with("Al Silva", "Zé")) == ""
+}
+
+test "a nickname of one letter is found, even at the end of a sentence" {
+  prose = each("Z shoots.", "Z Silva shoots.", "Over to Z.")
+  expect named_in(prose, squad_with("Al Silva", "Z")) == "Al Silva"
 }

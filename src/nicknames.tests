@@ -175,3 +175,81 @@ test "any mark gives the same account with a nickname as with the number and tea
   expect report_on([entries.replace("_", nickname)])
     == report_on([entries.replace("_", number)], plain)
 }
+
+test "a nickname without a mark is left as it was typed, and is flagged" {
+  expect report_on([
+    `10 Sparky shoots.`,
+    `20 Tank clears.`,
+    `60 It's {sub: Park for Ashby}.`,
+    `65 Sparky has plenty in the tank.`,
+    `70 Tank's header goes wide.`,
+    `75 Tank Ashby clears.`,
+    `80 Songs from the {text: Tank End}.`,
+  ]) == """
+    Town v Rovers
+
+        10'  0-0  Sparky shoots.
+                  ! Jin Park (Town 12) was on the bench.
+        20'  0-0  Tank clears.
+        60'  0-0  It's Jin Park for Tom Ashby.
+        65'  0-0  Sparky has plenty in the tank.
+        70'  0-0  Tank's header goes wide.
+                  ! Tom Ashby (Town 4) had been substituted at 60'.
+        75'  0-0  Tank Ashby clears.
+                  ! Tom Ashby (Town 4) had been substituted at 60'.
+        80'  0-0  Songs from the Tank End.
+
+    Summary: Town 0-0 Rovers (half-time 0-0)
+
+    Substitutions
+        60'  Town    Jin Park for Tom Ashby
+
+    Flagged lines: 10', 70', 75'
+
+    """
+}
+
+test "an unmarked nickname and the name after it are one name" {
+  expect report_on([
+    `20 {red: Rui Silva} is off.`,
+    `25 Zé Silva shoots.`,
+    `30 Silva shoots.`,
+    `35 {red: Zé} is off, and Zé can't believe it.`,
+    `40 Zé Silva crosses.`,
+  ]) == """
+    Town v Rovers
+
+        20'  0-0  Rui Silva is off.
+        25'  0-0  Zé Silva shoots.
+        30'  0-0  Silva shoots.
+                  ! "Silva" fits 2 players, and Rui Silva (Rovers 9) had been sent off at 20'.
+        35'  0-0  Marco Silva is off, and Zé can't believe it.
+        40'  0-0  Zé Silva crosses.
+                  ! Marco Silva (Town 9) had been sent off at 35'.
+
+    Summary: Town 0-0 Rovers
+
+    Cards
+        20'  Rovers  Rui Silva (red)
+        35'  Town    Marco Silva (red)
+
+    Flagged lines: 30', 40'
+
+    """
+}
+
+test "an unmarked nickname that fits two players is flagged if either was off the field" {
+  expect report_on(["bench: 16 Al Orr = tank", "10 TANK clears.", "20 Tank Ashby fills the tank."])
+    == """
+      Town v Rovers
+
+          10'  0-0  TANK clears.
+                    ! "TANK" fits 2 players, and Al Orr (Rovers 16) was on the bench.
+          20'  0-0  Tank Ashby fills the tank.
+
+      Summary: Town 0-0 Rovers
+
+      Flagged lines: 10'
+
+      """
+}
