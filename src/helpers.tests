@@ -4,10 +4,10 @@ import ./report
 // This takes up six lines, so the first entry is on line 7.
 pub const team_sheets = """
   home: Town
-  starting: 4 Tom Ashby, 7 Ben Okafor, 9 Marco Silva
-  bench: 12 Jin Park, 14 Luuk de Jong
+  starting: 4 Tom Ashby = Tank, 7 Ben Okafor, 9 Marco Silva = Zé
+  bench: 12 Jin Park = Sparky, 14 Luuk de Jong
   away: Park Rovers
-  starting: 5 Ed Novak, 8 Jan Müller, 9 Rui Silva
+  starting: 5 Ed Novak = Bull, 8 Jan Müller, 9 Rui Silva
   bench: 15 Sean O'Neil
   """
 

@@ -31,6 +31,18 @@ table Who | full_name: Str | typed: Str   | number: Int | is_home: Bool | starts
   oneil   | "Sean O'Neil"  | "oneil"      | 15          | false         | false
 }
 
+// The ways to call a player by nickname, with or without a mark.
+table by_nickname(who: Who) -> List<Text> {
+  :ashby         => ["Tank", "Tank Tom Ashby"]
+  :marco         => ["Zé", "Ze Silva"]
+  :park          => ["SPARKY", "Sparky Park"]
+  :novak         => ["Bull", "Bull E. Novak"]
+  :rui or :oneil => []
+}
+
+// How one entry's marks name each player.
+type Spellings = Map<Who, Text>
+
 fn team(is_home: Bool) -> Text {
   if is_home { "Town" } else { "Park Rovers" }
 }
@@ -71,8 +83,8 @@ table wording(act: Act) -> (Str, Str) {
   :replaces(_) => ("sub", "Substitution")
 }
 
-fn Deed.mark(self) -> Text {
-  "{wording(@act).0}: {@players().map(who => Text(who.typed)).join(" for ")}"
+fn Deed.mark(self, spellings: Spellings) -> Text {
+  "{wording(@act).0}: {@players().map(who => spellings[who]).join(" for ")}"
 }
 
 fn Deed.credit(self) -> Text {
@@ -92,7 +104,7 @@ fn Target.text(self) -> Text {
 // A piece of a sentence.
 type Phrase =
   | score
-  | mention(Who)
+  | mention(Who, words: Text)
   | mention_of_silva
   | text_mark(Who)
   | report(Deed)
@@ -101,22 +113,22 @@ type Phrase =
   | change(Target, Deed)
   | mark_on_silva(Text)  // This holds all of the mark that comes before the name.
 
-fn Phrase.typed(self) -> Text {
+fn Phrase.typed(self, spellings: Spellings) -> Text {
   match self {
     :score => "\{score}"
-    :mention(who) => who.full_name
+    :mention(_, words) => words
     :mention_of_silva => "Silva"
     :text_mark(who) => "\{text: {who.full_name}}"
-    :report(deed) => "\{{deed.mark()}}"
-    :add(when, deed) => "\{add {when.text} {deed.mark()}}"
+    :report(deed) => "\{{deed.mark(spellings)}}"
+    :add(when, deed) => "\{add {when.text} {deed.mark(spellings)}}"
     :cancel(_, keyword, target) => "\{cancel {keyword}{target.text()}}"
-    :change(target, deed) => "\{change {target.text()} to {deed.mark()}}"
+    :change(target, deed) => "\{change {target.text()} to {deed.mark(spellings)}}"
     :mark_on_silva(start) => "\{{start} Silva}"
   }
 }
 
-fn entry(when: When, phrases: [Phrase]) -> Text {
-  "{when.text} Now{phrases.map(phrase => ", {phrase.typed()}").join("")}"
+fn entry(when: When, phrases: [Phrase], spellings: Spellings) -> Text {
+  "{when.text} Now{phrases.map(phrase => ", {phrase.typed(spellings)}").join("")}"
 }
 
 // An event as it stands, and the index of the row that it's printed on.
@@ -142,7 +154,7 @@ fn Model.type_in(edit self, row: Int, phrase: Phrase) {
   now = @rows[row].when
   match phrase {
     :score => @rows[row].items.push(:score)
-    :mention(who) => @mention(row, who.full_name, [who])
+    :mention(who, words) => @mention(row, words, [who])
     :mention_of_silva => @mention(row, "Silva", [:marco, :rui])
     :text_mark(who) => @rows[row].items.push(:words(who.full_name))
     :report(deed) => @report(row, deed)
@@ -398,6 +410,15 @@ fn listing(fact: Fact, past: [Fact]) -> (Text, Text) {
 
 fn pick<T: Copy>(edit rng: Rng, choices: [T]) -> T { choices[rng.below(choices.size)] }
 
+fn any_spellings(edit rng: Rng) -> Spellings {
+  var spellings: Spellings = Map()
+  for who in Who.all {
+    spellings[who] = pick(edit rng, by_nickname(who) + [Text(who.typed)])
+  }
+
+  spellings
+}
+
 fn any_deed(edit rng: Rng) -> Deed {
   who = pick(edit rng, Who.all)
   teammate = pick(edit rng, Who.all.filter(other => other.is_home == who.is_home and other != who))
@@ -428,7 +449,10 @@ fn any_phrase(edit rng: Rng, model: Model) -> Phrase {
   ]
   match rng.below(19) {
     0 => :score
-    1 | 2 => :mention(pick(edit rng, Who.all))
+    1 | 2 => {
+      who = pick(edit rng, Who.all)
+      :mention(who, pick(edit rng, by_nickname(who) + [Text(who.full_name)]))
+    }
     3 => :mention_of_silva
     4 => :text_mark(pick(edit rng, Who.all))
     5 | 6 => :add(pick(edit rng, When.all), any_deed(edit rng))
@@ -455,10 +479,11 @@ fn check_match(edit rng: Rng, choices: [When], size: Int) {
   var model = Model {}, valid = List<Text>()
   var inapplicable = Faulty {}, misplaced = Faulty {}, unreadable = Faulty {}
   for at, when in times {
+    spellings = any_spellings(edit rng)
     if break_mistake(times, at) is some(message) {
       misplaced.expect_next(message)
-      misplaced.entries.push(entry(when, [:score]))
-      unreadable.entries.push(entry(when, [:score]))
+      misplaced.entries.push(entry(when, [:score], spellings))
+      unreadable.entries.push(entry(when, [:score], spellings))
       continue
     }
 
@@ -475,7 +500,7 @@ fn check_match(edit rng: Rng, choices: [When], size: Int) {
           }
           :unreadable(message) => {
             unreadable.expect_next(message)
-            unreadable.entries.push(entry(when, readable + [phrase]))
+            unreadable.entries.push(entry(when, readable + [phrase], spellings))
           }
         }
 
@@ -486,10 +511,10 @@ fn check_match(edit rng: Rng, choices: [When], size: Int) {
       readable.push(phrase)
     }
 
-    valid.push(entry(when, accepted))
-    inapplicable.entries.push(entry(when, readable))
-    misplaced.entries.push(entry(when, readable))
-    unreadable.entries.push(entry(when, readable))
+    valid.push(entry(when, accepted, spellings))
+    inapplicable.entries.push(entry(when, readable, spellings))
+    misplaced.entries.push(entry(when, readable, spellings))
+    unreadable.entries.push(entry(when, readable, spellings))
   }
 
   expect report_on(valid.map(text => text[..])) == model.printed()
