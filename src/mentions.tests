@@ -9,7 +9,7 @@ fn squad() -> Teams {
     home: Name("Long Eaton"),
     away: Name("Park Rovers"),
     players: List.filled_by(full_names.size, at => {
-      Player { side: :home, number: at, name: Name(full_names[at]), is_starter: true }
+      Player { side: :home, number: at, name: Frozen.of(Name(full_names[at])), is_starter: true }
     }),
   }
 }
@@ -107,7 +107,7 @@ test "a player's or a team's name is read whole when it's typed as it's listed" 
       prose = "It's {name.text}'s ball."
       expect (prose, find(prose, Teams { ..squad(), home: name })) == (prose, [])
 
-      player = Player { side: :away, number: 1, name, is_starter: true }
+      player = Player { side: :away, number: 1, name: Frozen.of(name), is_starter: true }
       teams = Teams { ..squad(), players: squad().players + [player] }
       expect (prose, find(prose, teams).flat_map(mention => mention.players)) == (prose, [player])
     }
@@ -127,7 +127,7 @@ test "shortening a listed name to an initial doesn't change where a letter names
 
 // Each name in the sentence and how many players it fits, once this player has joined the squad.
 fn fits_with(full_name: Str, prose: Str) -> List<(Text, Int)> {
-  player = Player { side: :away, number: 1, name: Name(full_name), is_starter: true }
+  player = Player { side: :away, number: 1, name: Frozen.of(Name(full_name)), is_starter: true }
   find(prose, Teams { ..squad(), players: squad().players + [player] })
     .map(mention => (mention.text, mention.players.size))
 }
@@ -147,7 +147,7 @@ fn squad_with(full_name: Str, nickname: Str) -> Teams {
   player = Player {
     side: :away,
     number: 1,
-    name: Name(full_name),
+    name: Frozen.of(Name(full_name)),
     nickname: nicknames.read(nickname),
     is_starter: true,
   }

@@ -81,7 +81,7 @@ fn read_player(item: Str, side: Side, is_starter: Bool) -> Player {
   (digits, rest) = listed.cut(' ')
   name = Name(without_notes(rest else ""))
   if digits.parse_digits(10) is some(number) and is_one_name(name) {
-    return Player { side, number, name, nickname, is_starter }
+    return Player { side, number, name: Frozen.of(name), nickname, is_starter }
   }
 
   fail Problem { message: "expected a shirt number and a name, but found \"{item}\"" }

@@ -15,7 +15,7 @@ pub fn Name.new(text: Str) -> Name { Name { text, words: names.words(text) } }
 pub data Player {
   side: Side,
   number: Int,
-  name: Name,
+  name: Frozen<Name>,  // This is shared, since every event holds a copy of its players.
   nickname: Nickname? = none,
   is_starter: Bool,
 }

@@ -1,5 +1,5 @@
 fn player(side: Side, number: Int, name: Str) -> Player {
-  Player { side, number, name: Name(name), is_starter: true }
+  Player { side, number, name: Frozen.of(Name(name)), is_starter: true }
 }
 
 fn derby() -> Teams {
