@@ -2,7 +2,7 @@
 import unicode
 import ./mistakes { Problem }
 import ./nicknames { Nickname }
-import ./teams { Name, Player, Side, Teams }
+import ./teams { Name, Player, Side, Teams, have_own_numbers }
 
 pub type Heading = home | away | starting | bench
 
@@ -18,6 +18,7 @@ pub type Sheets {
   players: List<Player> = [],
   current: Side? = none,  // The team that a list of players belongs to.
 }
+  claim have_own_numbers(@players)
 
 pub fn Sheets.new() -> Sheets { Sheets {} }
 
@@ -31,6 +32,8 @@ pub fn Sheets.add_line(edit self, heading: Heading, text: Str) {
 }
 
 pub fn Sheets.finish(self) -> Teams {
+  claim if succeeds { have_own_numbers(result.players) }
+
   Teams { home: @team_name(:home), away: @team_name(:away), players: @players }
 }
 

@@ -80,6 +80,15 @@ pub fn Teams.resolve(self, typed: Str) -> Player {
     }
   }
 
+  // Nor is a single word that's accepted anybody else's nickname.
+  claim if succeeds and not typed.ends_with(")") and typed.parse_digits(10) is none {
+    every other in @players {
+      if names.words(typed) is [word] and other.nickname is some(nickname) {
+        other == result or not nickname.matches(word)
+      }
+    }
+  }
+
   reference = @read_reference(typed)
   the_only_fit(reference, @players) else {
     fitting = @players.filter(player => reference.fits(player)).map(player => @describe(player))
@@ -90,6 +99,23 @@ pub fn Teams.resolve(self, typed: Str) -> Player {
         "\"{typed}\" could be {fitting.join(" or ")}"
       },
     }
+  }
+}
+
+pub spec fn have_own_numbers(players: [Player]) -> Bool {
+  every player in players {
+    players.count(other => other.side == player.side and other.number == player.number) == 1
+  }
+}
+
+// Whatever is accepted, a nickname included, can be swapped for its player's number and team.
+pub proof fn number_and_team_mean_the_same(teams: Teams, typed: Str, numbered: Str) {
+  require have_own_numbers(teams.players)
+  claim if teams.resolve(typed) returns player
+      and teams.read_reference(numbered) returns reference
+      and reference.label == :number(player.number)
+      and reference.sides == [player.side] {
+    teams.resolve(numbered) returns same and same == player
   }
 }
 
