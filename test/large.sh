@@ -38,3 +38,10 @@ test "$(sed -n '/^Cards$/,/^$/p; /^Substitutions$/,/^$/p' out)" = "Cards
 
 Substitutions
      1'  Harbour Town      Luuk de Jong for Ben Okafor"
+
+# The same file gives the same account when its marks use nicknames.
+sed -e '/^starting:/s/Novak/& = Bull/; /^starting:/s/Ashby/& = Tank (c)/; /^bench:/s/de Jong/&=Ace/' \
+  -e 's/: Novak}/: bull (Rovers)}/; s/for Ashby}/for Tank}/; s/: de Jong for/: Ace de Jong for/' \
+  in > nicknamed
+test "$(grep -c 'bull.*Tank' nicknamed)" = 20000
+"$PROGRAM" nicknamed | cmp - out
