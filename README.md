@@ -91,6 +91,22 @@ number, and case and accents don't matter. Add the team if that isn't enough: `S
 `9 (home)`. A marked name that fits two players is a mistake. Names without a mark are left as they
 were typed, and are flagged if any player that they fit was off the field.
 
+### Nicknames
+
+A player on a sheet may have one nickname, after `=`. It's one word that begins with a letter, and
+anything else there, apart from notes, is a mistake. A team has no nickname, so its name keeps any
+`=`.
+
+    starting: 4 Tom Ashby = Tank (c), 7 Ben Okafor, 9 Marco Silva=Zé
+
+A nickname names its player in any mark, as in `{goal: Tank}` or `{goal: tank (Town)}`, and the mark
+prints their full name. It may also come in front of their name, so `Zé Silva` is one name, with or
+without a mark. An initial doesn't stand for it, so `Z. Silva` doesn't fit Marco Silva.
+
+Without a mark, a nickname is left as it was typed, and is flagged as other names are, with the
+player's full name. So `Tank's` can be flagged, and `tank` can't. A nickname that's also another
+player's name or nickname fits them both.
+
 ## Limits
 
 - An entry is in extra time if its own time is `ET` or later, and isn't `FT`. A time inside a mark
@@ -115,19 +131,21 @@ The proofs hold for any input on which the code returns. Each is about one stage
 
 | Stage | Proved | Only tested |
 |-|-|-|
-| Marked names | A name fits a player exactly when its words are in the player's name, in order, and aren't all initials. A name or number is accepted exactly when it fits one player, on the team that's given if there is one, and then means that player. | Splitting a name into words, initials and a team, ignoring case, accents and invisible characters, putting the player in the mark's event, and refusing the file if there's none |
-| Entries | No entry is accepted that corrects a later time, or has `{score}` between two of its goals. An `FT` or `HT` entry is found to be misplaced exactly when it breaks the limit above, and no file with one is accepted. | All the rest of reading the file, including that every line becomes an entry, which event a correction's mark names, that a team sheet's notes change nothing and its parentheses pair up, and the mistakes' messages |
+| Marked names | A name fits a player exactly when its words are in the player's name, in order, and aren't all initials, or when it's their nickname, alone or in front of such a name. A name or number is accepted exactly when it fits one player, on the team that's given if there is one, and then means that player. No two teammates have the same number, so that player's number, with a team that fits only theirs, is accepted too and means the same player. | Splitting a name into words, initials and a team, ignoring case, accents and invisible characters, putting the player in the mark's event, so that a nickname and a number give the same account, and refusing the file if there's no such player |
+| Entries | No entry is accepted that corrects a later time, or has `{score}` between two of its goals. An `FT` or `HT` entry is found to be misplaced exactly when it breaks the limit above, and no file with one is accepted. | All the rest of reading the file, including that every line becomes an entry, which event a correction's mark names, that a team sheet's notes change nothing and its parentheses pair up, reading its nicknames, and the mistakes' messages |
 | Corrections | Each entry becomes one line, with its time, prose, `{score}` marks and events in order, and an event that's added at an earlier time gets a line there. Each cancellation or change is made to the goal, card or substitution that it names and no other. They're refused exactly when one doesn't name a single standing event of its kind, or would change nothing. Canceling or changing a card or substitution never changes what a line adds to the score. | The words that stand in for a correction or `{text: …}`, whom a correction excuses from flags, an event's history of changes, and the list of mistakes |
 | Order | The lines are put in match order, none is lost, and those with the same time keep their order. Each period, with all its added time, comes before the break that ends it, and that break before every later period. | Reading a time |
 | Scores | A line's score is the goals that still stand on it and above it, with own goals counted for the other side, and it never goes down. The last line at a break has the standing goals up to and including that break, and none after it. The result counts all the lines. The half-time score counts those up to and including HT, and is given exactly when there's a line at HT or later. | Printing each score on its own line |
-| Flags | A line is flagged exactly when one of its events, even a canceled one, has a player who was out of place, or an unmarked name that was found in it fits a player who was off the field and isn't in its marks. Out of place means off the field, or for a player who comes on, not an unused substitute. The one exception is a red card for a booked player in the minute of their dismissal, which is excused. Players are followed through every standing substitution and card, and nobody who is sent off returns. Who is on the field and who is booked are the same as if each line had only its standing events, as they now are. | Finding the unmarked names in a sentence, and which players the flags name |
+| Flags | A line is flagged exactly when one of its events, even a canceled one, has a player who was out of place, or an unmarked name that was found in it fits a player who was off the field and isn't in its marks. Out of place means off the field, or for a player who comes on, not an unused substitute. The one exception is a red card for a booked player in the minute of their dismissal, which is excused. Players are followed through every standing substitution and card, and nobody who is sent off returns. Who is on the field and who is booked are the same as if each line had only its standing events, as they now are. | Finding the unmarked names and nicknames in a sentence, and which players the flags name |
 | Summary | Each event has one row, in match order, in the right section and with its time and team. Each team has as many rows of goals as the result gives it. Each line that has a flag is among the flagged lines once. | The names and notes in the rows, including which cards are second yellows, and the sections' titles |
 
 Passing each stage's answer on to the next, the printed text and the exit codes are only tested too.
+That includes that the account has a nickname only where the reporter typed it, though a sheet's
+nicknames are private to src/nicknames.stet, so the code that prints can't read them.
 
 Besides examples, src/model.tests compares the whole account, the summary and the list of mistakes
 with a plain model, on generated matches. Those have several marks and names on a line, corrections
-of every kind at any time, names that fit two players, and breaks and corrections that have to be
-refused. test/large.sh runs two files of 60,000 entries through the built program. The model's
-matches all have the same team sheets, so notes and other spellings of names are only tried in the
-tests of sheets, names, teams, marks, mentions and flags.
+of every kind at any time, nicknames, names that fit two players, and breaks and corrections that
+have to be refused. test/large.sh runs three files of 60,000 entries through the built program. The
+model's matches all have the same team sheets, so notes, shared nicknames and other spellings of
+names are only tried in the tests of sheets, names, nicknames, teams, marks, mentions and flags.
