@@ -127,21 +127,90 @@ player's name or nickname fits them both.
 
 ## What's proved and what's tested
 
-The proofs hold for any input on which the code returns. Each is about one stage of the work.
+Each proof is about one stage of the work, and holds for any input to that stage. The proofs don't
+rule out a crash. Passing each stage's answer on to the next, the printed text, the mistakes'
+messages and the exit codes are only tested.
 
-| Stage | Proved | Only tested |
-|-|-|-|
-| Marked names | A name fits a player exactly when its words are in the player's name, in order, and aren't all initials, or when it's their nickname, alone or in front of such a name. A name or number is accepted exactly when it fits one player, on the team that's given if there is one, and then means that player. No two teammates have the same number, so that player's number, with a team that fits only theirs, is accepted too and means the same player. | Splitting a name into words, initials and a team, ignoring case, accents and invisible characters, putting the player in the mark's event, so that a nickname and a number give the same account, and refusing the file if there's no such player |
-| Entries | No entry is accepted that corrects a later time, or has `{score}` between two of its goals. An `FT` or `HT` entry is found to be misplaced exactly when it breaks the limit above, and no file with one is accepted. | All the rest of reading the file, including that every line becomes an entry, which event a correction's mark names, that a team sheet's notes change nothing and its parentheses pair up, reading its nicknames, and the mistakes' messages |
-| Corrections | Each entry becomes one line, with its time, prose, `{score}` marks and events in order, and an event that's added at an earlier time gets a line there. Each cancellation or change is made to the goal, card or substitution that it names and no other. They're refused exactly when one doesn't name a single standing event of its kind, or would change nothing. Canceling or changing a card or substitution never changes what a line adds to the score. | The words that stand in for a correction or `{text: …}`, whom a correction excuses from flags, an event's history of changes, and the list of mistakes |
-| Order | The lines are put in match order, none is lost, and those with the same time keep their order. Each period, with all its added time, comes before the break that ends it, and that break before every later period. | Reading a time |
-| Scores | A line's score is the goals that still stand on it and above it, with own goals counted for the other side, and it never goes down. The last line at a break has the standing goals up to and including that break, and none after it. The result counts all the lines. The half-time score counts those up to and including HT, and is given exactly when there's a line at HT or later. | Printing each score on its own line |
-| Flags | A line is flagged exactly when one of its events, even a canceled one, has a player who was out of place, or an unmarked name that was found in it fits a player who was off the field and isn't in its marks. Out of place means off the field, or for a player who comes on, not an unused substitute. The one exception is a red card for a booked player in the minute of their dismissal, which is excused. Players are followed through every standing substitution and card, and nobody who is sent off returns. Who is on the field and who is booked are the same as if each line had only its standing events, as they now are. | Finding the unmarked names and nicknames in a sentence, and which players the flags name |
-| Summary | Each event has one row, in match order, in the right section and with its time and team. Each team has as many rows of goals as the result gives it. Each line that has a flag is among the flagged lines once. | The names and notes in the rows, including which cards are second yellows, and the sections' titles |
+### Reading the file
 
-Passing each stage's answer on to the next, the printed text and the exit codes are only tested too.
-That includes that the account has a nickname only where the reporter typed it, though a sheet's
-nicknames are private to src/nicknames.stet, so the code that prints can't read them.
+Proved:
+- No entry is accepted that corrects a later time, or has `{score}` between two of its goals.
+- An `FT` or `HT` entry is misplaced exactly when it breaks the first of the limits above, and no
+  file with such an entry is accepted.
+- No two teammates have the same number.
+
+All the rest of reading the file is only tested. That includes making an entry of every line, and
+reading times, marks, and a team sheet's notes and nicknames.
+
+### Names in marks
+
+Proved, once a mark has been split into words, initials and a team:
+- A name fits a player exactly when its words are in the player's name, in order, and aren't all
+  initials. The player's nickname fits too, alone or in front of such a name.
+- A name, nickname or number is accepted exactly when it fits one player, and then means that
+  player. If it has a team, only players on a team that fits are counted.
+- That player's number, with a team that fits only theirs, is accepted too and means the same
+  player.
+
+Only tested:
+- That splitting, and ignoring case, accents and invisible characters.
+- That the file is refused if a name isn't accepted.
+- That the event gets the player who was meant, and so that a nickname and a number give the same
+  account.
+- That the account has a nickname only where the reporter typed it.
+
+### Corrections
+
+Proved:
+- Each entry becomes one line, with its time, words, `{score}` marks and events in order. An event
+  that's added at an earlier time gets a line there.
+- A cancellation or change is made to the goal, card or substitution that it names, and no other.
+- It's refused exactly when that event hasn't been typed yet or is already canceled, when it needs a
+  `#` number and has none, or when it would change nothing.
+- Canceling or changing a card or substitution never changes a score.
+
+Only tested: the words that are printed for a correction or `{text: …}`, and the `*` notes.
+
+### Order and scores
+
+Proved:
+- The lines are put in match order, none is lost, and those with the same time keep their order.
+- Each period, with all its added time, comes before the break that ends it, and that break before
+  every later period.
+- A line's score is the goals that still stand on it and above it, with own goals counted for the
+  other side. It never goes down.
+- The last line at a break counts the standing goals up to and including that break, and no others.
+- The result counts every standing goal. The half-time score counts those up to and including `HT`,
+  and is given exactly when there's a line at `HT` or later.
+
+### Flags
+
+Proved:
+- Who is on the field and who is booked follow from the standing cards and substitutions, as
+  corrected. A red card or a second yellow sends a player off, and they never return.
+- A line is flagged if one of its events, even a canceled one, has a player who was off the field,
+  or brings on one who wasn't an unused substitute. The one exception is a red card for a booked
+  player in the minute of their dismissal.
+- A line is flagged if a player who was found in its unmarked words was off the field, unless one of
+  its marks excuses that player.
+- No other line is flagged.
+
+Only tested:
+- Finding the unmarked names and nicknames, and which players they fit. The proofs about names in
+  marks don't cover these.
+- Which players a correction excuses, and which players a flag names.
+
+### Summary
+
+Proved:
+- Each event has one row, in match order, in the right section and with its time and team.
+- Each team has as many rows of goals as the result gives it.
+- Each flagged line is listed once.
+
+Only tested: the sections' titles, and the names and notes in the rows, including which cards are
+second yellows.
+
+### The tests
 
 Besides examples, src/model.tests compares the whole account, the summary and the list of mistakes
 with a plain model, on generated matches. Those have several marks and names on a line, corrections
