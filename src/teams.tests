@@ -1,3 +1,5 @@
+import ./report
+
 fn player(side: Side, number: Int, name: Str) -> Player {
   Player { side, number, name: Frozen.of(Name(name)), is_starter: true }
 }
@@ -17,8 +19,7 @@ fn derby() -> Teams {
   }
 }
 
-fn meaning(typed: Str) -> Text {
-  teams = derby()
+fn meaning(typed: Str, teams: Teams = derby()) -> Text {
   teams.describe(teams.resolve(typed)) catch problem { problem.message }
 }
 
@@ -73,4 +74,57 @@ test "an initial that two players share is refused, however it's typed and they'
     expect Teams { ..derby(), players: [first, second] }.resolve(typed) fails Problem { .. }
     expect Teams { ..derby(), players: [first, other] }.resolve(typed) == first
   }
+}
+
+// Each team has a Silva who wears 9.
+fn between(home: Str, away: Str) -> Teams {
+  Teams { ..derby(), home: Name(home), away: Name(away) }
+}
+
+test "a letter or a number from a team's name doesn't name the team" {
+  (home, label, team) = each(
+    ("Town A.F.C.", "Silva", "c"),
+    ("Town A.F.C.", "9", "A"),
+    ("1. FC Köln", "Silva", "1"),
+    ("Hannover 96", "Silva", "96"),
+  )
+  expect meaning("{label} ({team})", between(home, "Rovers")) == "neither team is called \"{team}\""
+}
+
+test "a team's whole name names it, even with parentheses or of one letter" {
+  input = """
+    home: Town (W)
+    starting: 9 Mia Silva = Flash
+    bench: 12 Jo Park
+    away: B
+    starting: 9 Eva Silva
+    10 \{goal: Silva (Town (W))} scores. \{score}.
+    20 \{goal: 9 (B)} replies. \{score}.
+    30 \{yellow: Flash (town (w))} is booked.
+    40 \{goal: Silva (Town)} again. \{score}.
+    60 It's \{sub: 12 (Town (W)) for 9 (Town (W))}.
+    """
+  expect report.write(input) == """
+    Town (W) v B
+
+        10'  1-0  Mia Silva scores. 1-0.
+        20'  1-1  Eva Silva replies. 1-1.
+        30'  1-1  Mia Silva is booked.
+        40'  2-1  Mia Silva again. 2-1.
+        60'  2-1  It's Jo Park for Mia Silva.
+
+    Summary: Town (W) 2-1 B (half-time 2-1)
+
+    Goals
+        10'  Town (W)  Mia Silva
+        20'  B         Eva Silva
+        40'  Town (W)  Mia Silva
+
+    Cards
+        30'  Town (W)  Mia Silva (yellow)
+
+    Substitutions
+        60'  Town (W)  Jo Park for Mia Silva
+
+    """
 }
