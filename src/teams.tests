@@ -128,3 +128,67 @@ test "a team's whole name names it, even with parentheses or of one letter" {
 
     """
 }
+
+// The words that team names are made of below. No two have the same letters.
+table TeamWord | listed: Str | retyped: Str       | has_two_letters: Bool {
+  plain        | "Town"      | "TOWN"             | true
+  accented     | "Köln"      | "koln"             | true
+  short        | "FC"        | "fc"               | true
+  state        | "(MG)"      | "(mg)"             | true
+  korean       | "서울"      | "서울"             | true
+  dotted       | "A.F.C."    | "a.f.c."           | false
+  letter       | "É"         | "e\u{301}"         | false
+  ligature     | "Æ"         | "æ"                | false
+  syllable     | "가"        | "\u{1100}\u{1161}" | false
+  women        | "(W)"       | "(w)"              | false
+  nested       | "(B (2))"   | "(b (2))"          | false
+  ordinal      | "1."        | "1."               | false
+  year         | "96"        | "96"               | false
+  age          | "U21"       | "u21"              | false
+}
+
+test "a team is named by its whole name, or by a part with a word of two letters, and no other" {
+  for first in TeamWord.all {
+    for rest in TeamWord.all.filter(word => word != first).map(word => List.filled(1, word))
+        + [[]] {
+      name = List.filled(1, first) + rest
+      teams = between(name.map(word => word.listed).join(" "), "Rovers")
+      for part in [name] + name.map(word => List.filled(1, word)) {
+        team = part.map(word => word.retyped).join(" ")
+        expected = if part == name or part.any(word => word.has_two_letters) {
+          "Marco Silva ({teams.home.text} 9)"
+        } else {
+          "neither team is called \"{team}\""
+        }
+
+        for label in ["Silva", "9"] { expect meaning("{label} ({team})", teams) == expected }
+      }
+    }
+  }
+}
+
+test "a lone letter or a number in parentheses never picks between two players, wherever it is" {
+  teams = Teams {
+    ..between(TeamWord.all.map(word => word.listed).join(" "), "Rovers"),
+    players: [
+      player(:home, 9, "Marco Silva"),
+      player(:home, 1, "Carlos Silva Costa"),
+      player(:away, 9, "Rui Silva"),
+    ],
+  }
+
+  form = each(
+    "Silva _",
+    "9 _",
+    "Silva _ (Town)",
+    "Silva (Town) _",
+    "Silva _ _",
+    "_ Silva",
+    "(_) Silva",
+    "Silva _.",
+    "Silva _\u{200b}",
+  )
+  for lone in ["c", "C.", "c's", "A", "m", "W", "É", "Æ", "가", "1", "2", "96"] {
+    expect teams.resolve(form.replace("_", "({lone})")) fails Problem { .. }
+  }
+}
