@@ -20,6 +20,8 @@ None.
 10. A mark that's accepted with a nickname gives the same account as one with that player's shirt
     number and team.
 11. The account has a nickname only where the reporter's own words have it.
+12. A lone letter or a number in a mark's parentheses never picks between two players, unless it's a
+    team's whole name.
 
 ## Other rules
 - Entries with the same time stay in the order of their typing, and their events happen in that
@@ -63,6 +65,9 @@ None.
   `Z. Silva` only by an initial. Without a mark, `Z` is found as any name of one letter is.
 - A team in parentheses that fits both teams rules nobody out. That includes `(home)` when the
   away team's name has that word, as Home Farm's does.
+- A team's letters are counted as they're typed, without any `'s`, so `Æ`, `U21` and `A's` have one.
+- Parentheses that don't end a marked name are part of it. But if the name only comes to fit one
+  player by a lone letter in them, as `Silva (c) (Town)` may fit Silva Costa, it's a mistake.
 - A substitution between two teams, or of a player for themselves, is a mistake.
 - A goal by a player who is off the field is flagged, and counts.
 - A second yellow card sends a player off. A red card for a booked player in the minute of their

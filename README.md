@@ -91,6 +91,15 @@ number, and case and accents don't matter. Add the team if that isn't enough: `S
 `9 (home)`. A marked name that fits two players is a mistake. Names without a mark are left as they
 were typed, and are flagged if any player that they fit was off the field.
 
+The parentheses at the end of a marked name give a team only if they hold one of these:
+- `home` or `away`.
+- The team's whole name as its sheet has it, even with parentheses of its own or of just one letter,
+  as in `Silva (Town (W))` or `9 (B)`. Case and accents don't matter.
+- Words of its name, in order, of which at least one has two or more letters. Digits aren't letters.
+
+Anything else is a mistake, so `(c)` doesn't name Town A.F.C., and `(96)` doesn't name Hannover 96.
+A team that fits both sides rules nobody out.
+
 ### Nicknames
 
 A player on a sheet may have one nickname, after `=`. It's one word that begins with a letter, and

@@ -51,6 +51,22 @@ pub fn as_it_looks(text: Str) -> Text {
   plain
 }
 
+// Returns none unless the text ends with parentheses. Those may have others inside, as
+// "(on loan from Town (W))" does.
+pub fn last_parentheses_start(text: Str) -> Int? {
+  (visible, _) = unicode.split_suffix_where(text, c => c == ' ' or unicode.is_default_ignorable(c))
+  if not visible.ends_with(")") { return none }
+
+  var depth = 0
+  for at, byte in reverse visible.bytes {
+    if byte == ')' { depth += 1 }
+    if byte == '(' { depth -= 1 }
+    if depth == 0 { return at }
+  }
+
+  none
+}
+
 pub fn is_word_char(c: Char) -> Bool {
   unicode.is_letter(c)
     or unicode.is_digit(c)
@@ -59,7 +75,20 @@ pub fn is_word_char(c: Char) -> Bool {
 
 fn without_possessive(word: Str) -> Str { word.trim_chars("'").trim_suffix("'s").trim_suffix("'S") }
 
-fn key_of(word: Str) -> Text { text_search.fold(unicode.nfc(word)).replace("'", "") }
+fn key_of(word: Str) -> Text { folded(word).replace("'", "") }
+
+fn folded(text: Str) -> Text { text_search.fold(unicode.nfc(text)) }
+
+// Case and accents don't matter, but punctuation does.
+pub fn is_whole_name(typed: Str, listed: Str) -> Bool {
+  folded(as_it_looks(typed).trim()) == folded(as_it_looks(listed).trim())
+}
+
+// Whether some word has two or more letters. Its key won't do for counting them, since Æ's is "ae".
+pub fn has_long_word(text: Str) -> Bool {
+  tokens(text)
+    .any(token => unicode.nfc(token.text).char_list().count(c => unicode.is_letter(c)) >= 2)
+}
 
 // A typed name fits if its words all appear in the full name, in the same order. An initial stands
 // for any word that starts with it, but initials alone name nobody.

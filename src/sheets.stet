@@ -1,6 +1,6 @@
 // Reads the team sheets at the top of a match file.
-import unicode
 import ./mistakes { Problem }
+import ./names
 import ./nicknames { Nickname }
 import ./teams { Name, Player, Side, Teams, have_own_numbers }
 
@@ -122,24 +122,8 @@ fn parentheses_pair_up(text: Str) -> Bool {
 // Leaves out the notes in parentheses at the end, as in "Alan Frost (GK) (c)".
 fn without_notes(listed: Str) -> Str {
   var name = listed
-  while last_note_start(name) is some(start) { name = name[..start].trim_end() }
+  while names.last_parentheses_start(name) is some(start) { name = name[..start].trim_end() }
   name
-}
-
-// Returns none unless the text ends with a note. That may have parentheses of its own, as
-// "(on loan from Town (W))" does.
-fn last_note_start(text: Str) -> Int? {
-  (visible, _) = unicode.split_suffix_where(text, c => c == ' ' or unicode.is_default_ignorable(c))
-  if not visible.ends_with(")") { return none }
-
-  var depth = 0
-  for at, byte in reverse visible.bytes {
-    if byte == ')' { depth += 1 }
-    if byte == '(' { depth -= 1 }
-    if depth == 0 { return at }
-  }
-
-  none
 }
 
 // A number inside a name means that a comma was left out, and two players would be read as one.

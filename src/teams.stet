@@ -133,12 +133,40 @@ fn the_only_fit(reference: Reference, players: [Player]) -> Player? {
 }
 
 fn Teams.read_reference(self, typed: Str) -> Reference {
-  if typed.strip_suffix(")") is some(opened) and opened.cut_last('(') is (label, some(team)) {
-    sides = @sides_called(names.as_it_looks(team).trim())
-    return Reference { label: read_label(label.trim()), sides }
+  (label, team) = cut_team(typed)
+  sides: List<Side> = match team {
+    some(text) => @sides_called(names.as_it_looks(text).trim())
+    none => [:home, :away]
   }
 
-  Reference { label: read_label(typed), sides: [:home, :away] }
+  reference = Reference { label: read_label(label), sides }
+  if label.has('(') { @refuse_deciding_letters(label, reference) }
+  reference
+}
+
+// Cuts off the parentheses at the end, which may have others inside, as in "Silva (Town (W))".
+fn cut_team(typed: Str) -> (Str, Str?) {
+  opened = typed.strip_suffix(")") else return (typed, none)
+  start = names.last_parentheses_start(typed) else opened.find_last('(') else return (typed, none)
+  (opened[..start].trim(), opened[start + 1..])
+}
+
+// A name may be listed with parentheses in its middle, so a label may have them too. But the c of
+// "Silva (c) (Town)" mustn't be the initial that picks Silva Costa over the captain.
+fn Teams.refuse_deciding_letters(self, label: Str, reference: Reference) {
+  chosen = the_only_fit(reference, @players) else return
+  pieces = label.split('(').list()
+  var rest = Text(pieces[0]), letters = List<Str>()
+  for piece in pieces[1..] {
+    inside = piece.cut(')').0
+    is_lone = not inside.is_blank() and not names.has_long_word(inside)
+    if is_lone { letters.push(inside) }
+    rest.add("({if is_lone { piece[inside.size..] } else { piece }}")
+  }
+
+  if the_only_fit(Reference { ..reference, label: read_label(rest) }, @players) == chosen { return }
+  for letter in letters { _ = @sides_called(letter) }
+  fail Problem { message: "a team has to come last, but \"{label}\" has one inside it" }
 }
 
 fn read_label(text: Str) -> Label {
@@ -155,18 +183,19 @@ fn read_label(text: Str) -> Label {
 fn Teams.sides_called(self, team: Str) -> List<Side> {
   claim if succeeds {
     every side: Side {
+      name = if side == :home { @home } else { @away }
       result.has(side)
         == (team.equals_no_case_ascii(side.name)
-          or names.could_mean(
-            names.words(team),
-            if side == :home { @home.words } else { @away.words },
-          ))
+          or names.is_whole_name(team, name.text)
+          or (names.has_long_word(team) and names.could_mean(names.words(team), name.words)))
     }
   }
 
   words = names.words(team)
   sides = Side.all.filter(side => {
-    team.equals_no_case_ascii(side.name) or names.fits(words, @name_of(side).words)
+    team.equals_no_case_ascii(side.name)
+      or (names.fits(words, @name_of(side).words) and names.has_long_word(team))
+      or names.is_whole_name(team, @name_of(side).text)
   })
 
   if sides.is_empty() {

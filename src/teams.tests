@@ -192,3 +192,21 @@ test "a lone letter or a number in parentheses never picks between two players, 
     expect teams.resolve(form.replace("_", "({lone})")) fails Problem { .. }
   }
 }
+
+test "a team's whole name rules nobody out if it fits the other team too" {
+  expect meaning("9 (Town)", between("Town", "Town (W)"))
+    == `"9 (Town)" could be Marco Silva (Town 9) or Rui Silva (Town (W) 9)`
+  expect meaning("9 (Town (W))", between("Town", "Town (W)")) == "Rui Silva (Town (W) 9)"
+  expect meaning("9 (B)", between("Town B", "B")) == "Rui Silva (B 9)"
+}
+
+test "a team of one letter isn't taken for an initial" {
+  expect meaning("(M) Silva", between("Town", "M"))
+    == `a team has to come last, but "(M) Silva" has one inside it`
+}
+
+test "a name with parentheses in its middle can be typed as it's listed" {
+  name = each("Jo (Benny) Silva", "Jo (B) Silva", "(c) Al Frost")
+  teams = Teams { ..derby(), players: derby().players + [player(:home, 1, name)] }
+  expect meaning("{name}{each("", " (North)")}", teams) == "{name} (North United 1)"
+}
