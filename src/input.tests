@@ -51,3 +51,10 @@ test "a line that isn't UTF-8 is a mistake" {
   expect mistakes_in(concat(["home: Town\naway: M", [u8(0xfc)], "nster"]))
     == ["2: the line isn't UTF-8"]
 }
+
+const two_sheets = "home: Town\nstarting: 7 Ben Okafor\naway: Rovers\n"
+
+test "added time with a space before it is a mistake" {
+  expect mistakes_in("{two_sheets}90+1 Still \{score}.\n90 +3 \{goal: Okafor} scores.")
+    == [`5: added time has no space before its "+", so write it like 90+3`]
+}
