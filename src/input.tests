@@ -58,3 +58,27 @@ test "added time with a space before it is a mistake" {
   expect mistakes_in("{two_sheets}90+1 Still \{score}.\n90 +3 \{goal: Okafor} scores.")
     == [`5: added time has no space before its "+", so write it like 90+3`]
 }
+
+test "no space inside added time gets an entry or a correction accepted at another time" {
+  minute = each(45, 90, 105, 120)
+  for apostrophe in ["", "'", "’"] {
+    for space in [" ", "  ", "\t", "\u{a0}", " \u{200e}", " \u{200b} "] {
+      for form in ["_+3", "_+3'", "_+_3", "+_3", "_+10"] {
+        time = "{minute}{apostrophe}{form.replace("_", space)}"
+        for entry in [`_ {goal: Okafor}`, "_", `FT {add _ goal: Okafor}`, `FT {cancel _}`] {
+          line = entry.replace("_", time)
+          expect (line, mistakes_in("{two_sheets}{line}").size) == (line, 1)
+        }
+      }
+    }
+  }
+}
+
+test "words may start with a plus sign wherever it couldn't be added time" {
+  others: List<Text> = ["45+1", "90+3'", "HT", "ET", "ETHT", "FT"]
+  for time in List.filled_by(121, minute => "{minute}") + others {
+    is_accepted = mistakes_in("{two_sheets}{time} +1 for effort.").is_empty()
+    expect (time, is_accepted) == (time, time is not "45" | "90" | "105" | "120")
+    expect mistakes_in("{two_sheets}{time} \{text: +4} is shown.\n{time} It's +4.").is_empty()
+  }
+}
