@@ -30,6 +30,7 @@ None.
 - If a break has several lines, each counts the goals so far, and the last has the break's score.
 - Only minutes 45, 90, 105 and 120 have added time. A plain `47` is in the second half, and a plain
   `93` is in extra time. A shootout has no marks.
+- `90 +3` is a mistake even with invisible characters before its `+`.
 - `{score}` between two goals of one entry is a mistake, since a line has one score.
 - Corrections apply in the order of their typing. One can only name an event that's typed before it,
   and a time that isn't later than its own entry's.

@@ -54,6 +54,9 @@ parentheses.
 A time is a minute from `0` to `120`, added time such as `45+2` or `90+4`, or a break. The apostrophe
 is optional. A break may be in upper or lower case, and none is required.
 
+Added time has no spaces, so it's a mistake if the words after a plain `45`, `90`, `105` or `120`
+start with `+`. If the sentence really does, write `90 {text: +4} is shown.`
+
 | Break | Is | Comes after |
 |-|-|-|
 | `HT` | half-time, whose score the summary gives | 45 and all its added time |

@@ -113,6 +113,7 @@ fn read_entry(line: SourceLine, teams: Teams) -> Entry {
   (first_word, rest) = line.text.cut(' ')
   time = match_time.read(first_word)
   text = rest else fail Problem { message: "the entry has a time but no commentary" }
+  match_time.refuse_spaced_added_time(time, text)
   Entry { line_number: line.number, time, pieces: marks.read(text, teams, time) }
 }
 

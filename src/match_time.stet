@@ -1,4 +1,5 @@
 // The match clock, as reporters write it: 12', 45+2', HT, ET, ETHT or FT.
+import unicode
 import ./mistakes { Problem }
 
 pub type Minute = Int where 0 <= it <= 120  // Extra time ends with the 120th minute.
@@ -18,6 +19,20 @@ pub fn read(text: Str) -> MatchTime {
   parse(text) else fail Problem {
     message: "expected a time such as 12', 45+2', HT or FT, but found \"{text}\"",
   }
+}
+
+// `words` follow the time in its entry. "90 +3" would otherwise be played before 90+1.
+pub fn refuse_spaced_added_time(time: MatchTime, words: Str) {
+  if time is :play(minute, 0) and period_ends.has(minute) and starts_with_plus(words) {
+    fail Problem {
+      message: "added time has no space before its \"+\", so write it like {minute}+3",
+    }
+  }
+}
+
+fn starts_with_plus(text: Str) -> Bool {
+  (_, visible) = unicode.split_prefix_where(text, c => c == ' ' or unicode.is_default_ignorable(c))
+  visible.starts_with("+")
 }
 
 // The apostrophe is optional, and may also stand before the plus sign, as in 45'+2'.
