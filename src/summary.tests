@@ -68,3 +68,50 @@ test "a yellow card doesn't send off a player who has already been sent off" {
   expect summary_of([`10 {yellow: Ashby}`, "20 \{{card}: Ashby}", `30 {yellow: Ashby}`])
     .ends_with("30'  Town         Tom Ashby (yellow)\n\nFlagged lines: 30'\n")
 }
+
+test "a red card that repeats a booked player's dismissal has no row" {
+  expect summary_of([
+    `1 {yellow: Ashby} is booked.`,
+    `5 {yellow: Novak} is booked.`,
+    `40 Another for {yellow: Ashby}, and {red: Ashby} is off.`,
+    `50 {red: Novak} is off.`,
+    `50 Yes, a red for {red: Novak}.`,
+    `70 A red for {red: Ashby}.`,
+  ]) == """
+    Summary: Town 0-0 Park Rovers (half-time 0-0)
+
+    Cards
+         1'  Town         Tom Ashby (yellow)
+         5'  Park Rovers  Ed Novak (yellow)
+        40'  Town         Tom Ashby (second yellow, sent off)
+        50'  Park Rovers  Ed Novak (red)
+        70'  Town         Tom Ashby (red)
+
+    Flagged lines: 70'
+
+    """
+}
+
+test "a repeated red card keeps its number, and has a row once it or a yellow is canceled" {
+  expect summary_of([
+    `1 {yellow: Ashby} is booked.`,
+    `5 {yellow: Novak} is booked.`,
+    `40 Another for {yellow: Ashby}, and {red: Ashby} is off.`,
+    `42 It was a straight red, so {cancel card 40#1} goes.`,
+    `50 Another for {yellow: Novak}, and {red: Novak} is off.`,
+    `52 Strike {cancel card 50#2}.`,
+  ]) == """
+    Summary: Town 0-0 Park Rovers (half-time 0-0)
+
+    Cards
+         1'  Town         Tom Ashby (yellow)
+         5'  Park Rovers  Ed Novak (yellow)
+        40'  Town         Tom Ashby (red)
+        50'  Park Rovers  Ed Novak (second yellow, sent off)
+
+    Canceled cards
+        40'  Town         Tom Ashby (yellow)
+        50'  Park Rovers  Ed Novak (red)
+
+    """
+}
