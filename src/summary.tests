@@ -1,4 +1,4 @@
-import ./helpers { summary_of }
+import ./helpers { report_on, summary_of }
 
 test "the summary lists the events as they stand after the corrections" {
   expect summary_of([
@@ -114,4 +114,30 @@ test "a repeated red card keeps its number, and has a row once it or a yellow is
         50'  Park Rovers  Ed Novak (red)
 
     """
+}
+
+// Each card has a line of its own, and `is_later` starts a new minute.
+data ShownCard { card: Card, is_for_novak: Bool, is_later: Bool, is_canceled: Bool }
+
+test "a player who was sent off has one row that says so, and one more for each flagged red" (
+  cards: List<ShownCard>,
+) {
+  var entries = List<Text>(), minute = 1, number = 0
+  for shown in cards {
+    if shown.is_later { minute += 1 }
+    number = if shown.is_later { 1 } else { number + 1 }
+    name = if shown.is_for_novak { "Novak" } else { "Ashby" }
+    word = if shown.is_canceled { "canceled" } else { shown.card.name }
+    entries.push("90+{minute} {word} \{{shown.card.name}: {name}}")
+    if shown.is_canceled { entries.push("FT \{cancel card 90+{minute}#{number}}") }
+  }
+
+  output = report_on(entries.map(entry => entry[..]))
+  rows = output.cut_text("Canceled cards").0.lines().map(row => "{row.trim()}\n").join("")
+  for name in ["Tom Ashby", "Ed Novak"] {
+    was_sent_off = rows.contains("red {name}") or rows.count("yellow {name}") >= 2
+    flagged_reds = rows.count("red {name}\n!")
+    dismissals = rows.count("{name} (red)") + rows.count("{name} (second yellow, sent off)")
+    expect dismissals == flagged_reds + if was_sent_off { 1 } else { 0 }
+  }
 }
