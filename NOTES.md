@@ -22,6 +22,7 @@ None.
 11. The account has a nickname only where the reporter's own words have it.
 12. A lone letter or a number in a mark's parentheses never picks between two players, unless it's a
     team's whole name.
+13. The summary never shows a player sent off twice, unless the later card's line is flagged.
 
 ## Other rules
 - Entries with the same time stay in the order of their typing, and their events happen in that
@@ -71,9 +72,9 @@ None.
   player by a lone letter in them, as `Silva (c) (Town)` may fit Silva Costa, it's a mistake.
 - A substitution between two teams, or of a player for themselves, is a mistake.
 - A goal by a player who is off the field is flagged, and counts.
-- A second yellow card sends a player off. A red card for a booked player in the minute of their
-  dismissal isn't flagged. A card for a player on the bench is flagged, and counts. A yellow card
-  for a player who was already sent off is flagged, and the summary lists it as a plain yellow.
+- A second yellow card sends a player off. A card for a player on the bench is flagged, and counts.
+  A yellow card for a player who was already sent off is flagged, and the summary lists it as a
+  plain yellow.
 - A substitution is flagged if the player who comes on wasn't an unused substitute, or the one who
   goes off wasn't on the field. It still takes effect, except that nobody who was sent off returns.
 - An unmarked word is taken for a name unless it's in lower case or part of a longer team name. A

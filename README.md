@@ -89,6 +89,10 @@ lines. The summary lists canceled goals, cards and substitutions in sections of 
 that was missed altogether can simply be typed late, with its own time, within the first of the
 limits below.
 
+A standing red card for a booked player who has already been sent off at that same time is the same
+dismissal, as when a second yellow is also marked as a red. It's printed without a flag and keeps its
+number, but has no row under Cards. It has a row again if a correction makes it the dismissal.
+
 A player is named by any words of their name (`Okafor`, `Marco Silva`, `M. Silva`) or by a shirt
 number, and case and accents don't matter. Add the team if that isn't enough: `Silva (Rovers)`,
 `9 (home)`. A marked name that fits two players is a mistake. Names without a mark are left as they
@@ -215,7 +219,10 @@ Only tested:
 ### Summary
 
 Proved:
-- Each event has one row, in match order, in the right section and with its time and team.
+- Each event has one row, in match order, in the right section and with its time and team. The one
+  exception is a standing red card for a booked player who was already sent off at that same time,
+  which has none.
+- If any other standing red card is for a player who was already sent off, its line is flagged.
 - Each team has as many rows of goals as the result gives it.
 - Each flagged line is listed once.
 

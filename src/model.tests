@@ -279,6 +279,12 @@ fn sent_off_at(who: Who, past: [Fact]) -> When? {
   none
 }
 
+// A red card may be marked again in the minute when a booked player was sent off.
+fn is_same_dismissal(fact: Fact, past: [Fact]) -> Bool {
+  Deed { act, who } = fact.deed
+  act == :red and sent_off_at(who, past) == fact.when and count_of(:yellow, who, past) > 0
+}
+
 const on_field = "was already on the field"
 const on_bench = "was on the bench"
 
@@ -299,9 +305,7 @@ fn flags_for(fact: Fact, past: [Fact]) -> List<Text> {
   who = fact.deed.who
   match fact.deed.act {
     :replaces(off) => flag_unless(on_bench, who, past) + flag_unless(on_field, off, past)
-
-    // A red card may be marked again in the minute when a booked player was sent off.
-    :red if sent_off_at(who, past) == fact.when and count_of(:yellow, who, past) > 0 => []
+    :red if is_same_dismissal(fact, past) => []
     else => flag_unless(on_field, who, past)
   }
 }
@@ -376,7 +380,9 @@ fn summary(facts: [Fact], flagged: [Text], has_had_half_time: Bool) -> Text {
   for title in titles {
     var rows = ""
     for at, fact in facts {
-      (section, suffix) = listing(fact, standing(facts[..at]))
+      past = standing(facts[..at])
+      if fact.canceled_at is none and is_same_dismissal(fact, past) { continue }
+      (section, suffix) = listing(fact, past)
       name = team(fact.deed.is_for_home()).pad_end(11)
       if section == title {
         rows.add("{fact.when.text.pad_start(7)}  {name}  {fact.deed.names()}{suffix}\n")

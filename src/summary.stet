@@ -1,7 +1,9 @@
 // The match summary that follows the commentary.
 import unicode
 import ./account { Account }
-import ./events { Card, Credit }
+import ./events { Card, Credit, Event }
+import ./field { Status, status_after }
+import ./flags
 import ./lines { Line, Part }
 import ./match_time { MatchTime }
 import ./scoring
@@ -17,7 +19,7 @@ data Sections {
   substitutions: List<Row> = [],
   canceled_substitutions: List<Row> = [],
   booked: Set<Player> = Set(),
-  sent_off: Set<Player> = Set(),
+  sent_off_at: Map<Player, MatchTime> = Map(),
 }
 
 // `flagged` has the time of each line that has a flag.
@@ -69,8 +71,57 @@ spec fn rows_for(part: Part, time: MatchTime, wanted: Section) -> [(MatchTime, S
   if heading_for(part) is some((kind, side)) and kind == wanted { [(time, side)] } else { [] }
 }
 
-spec fn rows_for_line(line: Line, wanted: Section) -> [(MatchTime, Side)] {
-  line.parts.flat_map(part => rows_for(part, line.time, wanted))
+// Here and below, `above` is the lines before a line, and `earlier` is its parts before this one.
+spec fn status_at(player: Player, earlier: [Part], time: MatchTime, above: [Line]) -> Status {
+  status_after(player, above)
+    .after_roles(player, earlier.flat_map(part => field.roles_in(part)), time)
+}
+
+// Whether this is a standing red card for a booked player who was already sent off at this time.
+spec fn repeats_dismissal(part: Part, earlier: [Part], time: MatchTime, above: [Line]) -> Bool {
+  :event(Event { action: :card(:red, player), canceled_at: none, .. }) = part else return false
+  status_at(player, earlier, time, above) == Status { presence: :sent_off(time), is_booked: true }
+}
+
+spec fn rows_for_parts(
+  parts: [Part],
+  time: MatchTime,
+  above: [Line],
+  wanted: Section,
+) -> [(MatchTime, Side)] {
+  last = parts.last() else return []
+  earlier = parts[..parts.size - 1]
+  rows_for_parts(earlier, time, above, wanted)
+    + if repeats_dismissal(last, earlier, time, above) { [] } else { rows_for(last, time, wanted) }
+}
+
+spec fn rows_for_lines(lines: [Line], wanted: Section) -> [(MatchTime, Side)] {
+  last = lines.last() else return []
+  above = lines[..lines.size - 1]
+  rows_for_lines(above, wanted) + rows_for_parts(last.parts, last.time, above, wanted)
+}
+
+// A red card for a player who was already sent off either has no row, or is on a flagged line.
+pub proof fn second_dismissal_is_flagged(line: Line, at: Size, above: [Line], teams: Teams) {
+  require at < line.parts.size
+  claim if line.parts[at] is :event(Event { action: :card(:red, player), canceled_at: none, .. })
+      and status_at(player, line.parts[..at], line.time, above).presence is :sent_off(_) {
+    repeats_dismissal(line.parts[at], line.parts[..at], line.time, above)
+      or flags.needs_flag(line, above, teams)
+  }
+
+  before = line.parts[..at].flat_map(part => field.roles_in(part))
+  after = line.parts[at + 1..].flat_map(part => field.roles_in(part))
+  prove line.parts == line.parts[..at] + [line.parts[at]] + line.parts[at + 1..]
+  prove field.roles_on(line) == before + field.roles_in(line.parts[at]) + after
+  prove field.roles_on(line)[..before.size] == before
+  flags.misplaced_player_is_flagged(line, above, before.size, teams)
+}
+
+spec fn Sections.agrees_with(self, player: Player, status: Status) -> Bool {
+  @booked.has(player) == status.is_booked
+    and @sent_off_at.get(player)
+      == if status.presence is :sent_off(time) { some(time) } else { none }
 }
 
 spec fn Sections.listed(self, wanted: Section) -> [(MatchTime, Side)] {
@@ -89,10 +140,9 @@ spec fn Sections.listed(self, wanted: Section) -> [(MatchTime, Side)] {
 spec fn Sections.goals_for(self, side: Side) -> Int { @goals.count(row => row.side == side) }
 
 fn sort_into_sections(account: Account) -> Sections {
-  // Each event has one row, in the commentary's order, with its time and its team.
-  claim every kind: Section {
-    result.listed(kind) == account.lines.flat_map(line => rows_for_line(line, kind))
-  }
+  // Each event but a repeated dismissal has one row, in the commentary's order, with its time and
+  // its team.
+  claim every kind: Section { result.listed(kind) == rows_for_lines(account.lines, kind) }
 
   // So a reader who counts the goals that are listed gets the result.
   claim every side: Side {
@@ -102,18 +152,27 @@ fn sort_into_sections(account: Account) -> Sections {
   var sections = Sections {}
   for at, line in account.lines {
     invariant every kind: Section {
-      sections.listed(kind) == account.lines[..at].flat_map(each => rows_for_line(each, kind))
+      sections.listed(kind) == rows_for_lines(account.lines[..at], kind)
     }
 
-    sections.add_line(line)
+    invariant every player: Player {
+      sections.agrees_with(player, status_after(player, account.lines[..at]))
+    }
+
+    sections.add_line(line, proof_only(account.lines[..at]))
   }
 
   sections
 }
 
-fn Sections.add_line(edit self, line: Line) {
+fn Sections.add_line(edit self, line: Line, above: ProofOnly<[Line]>) {
+  proved require every player: Player { @agrees_with(player, status_after(player, above)) }
+  claim every player: Player {
+    @agrees_with(player, status_at(player, line.parts, line.time, above))
+  }
+
   claim every kind: Section {
-    @listed(kind) == (old self).listed(kind) + rows_for_line(line, kind)
+    @listed(kind) == (old self).listed(kind) + rows_for_parts(line.parts, line.time, above, kind)
   }
 
   claim every side: Side {
@@ -123,8 +182,11 @@ fn Sections.add_line(edit self, line: Line) {
   for at, part in line.parts {
     invariant every kind: Section {
       @listed(kind)
-        == (old self).listed(kind)
-          + line.parts[..at].flat_map(each => rows_for(each, line.time, kind))
+        == (old self).listed(kind) + rows_for_parts(line.parts[..at], line.time, above, kind)
+    }
+
+    invariant every player: Player {
+      @agrees_with(player, status_at(player, line.parts[..at], line.time, above))
     }
 
     invariant every side: Side {
@@ -153,8 +215,13 @@ fn Sections.add_goal(edit self, time: MatchTime, credit: Credit, stands: Bool) {
 }
 
 fn Sections.add_card(edit self, time: MatchTime, card: Card, player: Player) {
-  is_second_yellow = card == :yellow and not @booked.add(player) and not @sent_off.has(player)
-  if card == :red or is_second_yellow { @sent_off.add(player) }
+  sent_off_at = @sent_off_at.get(player)
+
+  // Reporters often mark both a second yellow card and the red one that follows it.
+  if card == :red and sent_off_at == time and @booked.has(player) { return }
+
+  is_second_yellow = card == :yellow and not @booked.add(player) and sent_off_at is none
+  if is_second_yellow or (card == :red and sent_off_at is none) { @sent_off_at[player] = time }
   kind = if is_second_yellow { "second yellow, sent off" } else { card.name }
   @cards.push(card_row(time, player, kind))
 }
