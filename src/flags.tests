@@ -1,4 +1,5 @@
 import ./helpers { printed }
+import ./report
 
 // Each flag, after the time of the line that it's under.
 fn flags_on(entries: [Str]) -> List<Text> {
@@ -188,4 +189,38 @@ test "a name is found before 've or 're" {
 
 test "a name isn't found before 't" {
   expect flags_on(["bench: 16 Emre Can", "10 Can't they score?"]) == []
+}
+
+test "an unmarked name or nickname in Georgian is flagged" {
+  expect report.write("""
+    home: Town
+    starting: 7 გიორგი ბერიძე = გიო
+    bench: 12 Jin Park
+    away: Rovers
+    starting: 5 Ed Novak
+    5 ბერიძე shoots.
+    10 \{red: 7} is off.
+    20 გიორგი ბერიძე shoots.
+    25 გიო passes.
+    30 ბურთი rolls across the park.
+    """)
+    == """
+      Town v Rovers
+
+           5'  0-0  ბერიძე shoots.
+          10'  0-0  გიორგი ბერიძე is off.
+          20'  0-0  გიორგი ბერიძე shoots.
+                    ! გიორგი ბერიძე (Town 7) had been sent off at 10'.
+          25'  0-0  გიო passes.
+                    ! გიორგი ბერიძე (Town 7) had been sent off at 10'.
+          30'  0-0  ბურთი rolls across the park.
+
+      Summary: Town 0-0 Rovers
+
+      Cards
+          10'  Town    გიორგი ბერიძე (red)
+
+      Flagged lines: 20', 25'
+
+      """
 }
