@@ -202,3 +202,51 @@ test "a nickname of one letter is found, even at the end of a sentence" {
   prose = each("Z shoots.", "Z Silva shoots.", "Over to Z.")
   expect named_in(prose, squad_with("Al Silva", "Z")) == "Al Silva"
 }
+
+const scripts_that_capitalize_names: List<unicode.Script> = [
+  :latin,
+  :greek,
+  :cyrillic,
+  :armenian,
+  :coptic,
+  :glagolitic,
+  :cherokee,
+  :deseret,
+  :osage,
+  :adlam,
+  :vithkuqi,
+  :old_hungarian,
+  :garay,
+  :warang_citi,
+  :medefaidrin,
+  :beria_erfe,
+]
+
+test "a listed word is a name unless it's in lower case, in a script that capitalizes names" {
+  for code in 0..=0x10ffff {
+    c = Char.of(u32(code)) else continue
+    script = unicode.script(c)
+
+    // The common script's letters are signs, such as those of mathematics.
+    if not unicode.is_letter(c) or unicode.is_default_ignorable(c) or script == :common { continue }
+    is_name = not (scripts_that_capitalize_names.has(script) and unicode.is_lower(c))
+    word = "{c}{c}"
+    named = Player { side: :home, number: 1, name: Frozen.of(Name(word)), is_starter: true }
+    nicknamed = Player { ..named, name: Frozen.of(Name("Al")), nickname: nicknames.read(word) }
+    teams = Teams { home: Name("Town"), away: Name("Rovers"), players: [named, nicknamed] }
+    found = find("{word} shoots.", teams).flat_map(mention => mention.players)
+    expect "{word} fits {found.size}" == "{word} fits {if is_name { 2 } else { 0 }}"
+  }
+}
+
+test "a sentence in Georgian names whom it would in Korean or Arabic" {
+  (first, last, nickname) =
+    each(("민수", "남궁", "탱크"), ("محمد", "صلاح", "مو"), ("გიორგი", "ბერიძე", "გიო"))
+  name = "{first} {last}"
+  teams = Teams { ..squad_with(name, nickname), home: Name("{last} {first}") }
+  for typed in [name, unicode.upper(name), "{nickname} {last}", "{first.char_list()[0]}. {last}"] {
+    expect texts_and_numbers("It's {typed}'s ball.", teams) == [(typed, [(:away, 1)])]
+  }
+
+  expect named_in(teams.home.text, teams) == ""
+}
