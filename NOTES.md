@@ -23,6 +23,8 @@ None.
 12. A lone letter or a number in a mark's parentheses never picks between two players, unless it's a
     team's whole name.
 13. The summary never shows a player sent off twice, unless the later card's line is flagged.
+14. A player whose name is typed just as the sheet has it, in a script that doesn't capitalize names,
+    is flagged as any other player would be.
 
 ## Other rules
 - Entries with the same time stay in the order of their typing, and their events happen in that
@@ -79,6 +81,7 @@ None.
   goes off wasn't on the field. It still takes effect, except that nobody who was sent off returns.
 - An unmarked word is taken for a name unless it's in lower case or part of a longer team name. A
   name is also found before one or two of `'s`, `'d`, `'ll`, `'ve`, `'re` and `'m`.
+- No word in Georgian counts as lower case, in a name, a nickname or a team's name.
 - A mark excuses its player in the whole entry, so none of its unmarked names flags that player.
 - A letter that ends a sentence can be read as the next name's initial, as in "plan B. Silva shoots".
 - An unmarked letter by itself is a name only if it's a whole word of one, as in Jae O. So "A corner"

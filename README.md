@@ -96,7 +96,8 @@ number, but has no row under Cards. It has a row again if a correction makes it 
 A player is named by any words of their name (`Okafor`, `Marco Silva`, `M. Silva`) or by a shirt
 number, and case and accents don't matter. Add the team if that isn't enough: `Silva (Rovers)`,
 `9 (home)`. A marked name that fits two players is a mistake. Names without a mark are left as they
-were typed, and are flagged if any player that they fit was off the field.
+were typed, and are flagged if any player that they fit was off the field. A word in lower case, such
+as `park`, is no name, except in Georgian, which doesn't capitalize names.
 
 The parentheses at the end of a marked name give a team only if they hold one of these:
 - `home` or `away`.

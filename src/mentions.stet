@@ -135,8 +135,10 @@ fn are_joined(first: Token, second: Token, listed: [Token]) -> Bool {
   false
 }
 
-// A word in a script that has no case, such as Korean, isn't in lower case.
+// A word in a script that has no case, such as Korean, isn't in lower case. Nor is one in Georgian,
+// which doesn't capitalize names, though Unicode calls its letters lower case.
 fn is_lower_case(word: Str) -> Bool {
   chars = word.char_list()
-  chars.any(c => unicode.is_lower(c)) and not chars.any(c => unicode.is_upper(c))
+  chars.any(c => unicode.is_lower(c) and unicode.script(c) != :georgian)
+    and not chars.any(c => unicode.is_upper(c))
 }
