@@ -52,3 +52,22 @@ test "an initial with no period isn't guessed to be the player who is listed by 
   expect mistakes_in(["starting: 2 M. Silva", `10 {goal: M Silva}`])
     == [`8: "M Silva" could be Marco Silva (Town 9) or M. Silva (Park Rovers 2)`]
 }
+
+test "a substitution's \"for\" may be in any case" {
+  expect printed([
+    "bench: 16 Sam For",
+    `60 It's {SUB: Park FOR Ashby}.`,
+    `61 No, it's {change 60 to sub: Park For Okafor}.`,
+    `70 We missed {add 65 sub: O'Neil FOR Novak}.`,
+    `80 It's {sub: Sam For for Muller}.`,
+  ])
+    == [
+      "60'  0-0  It's Jin Park for Ben Okafor.",
+      "* Changed at 61' from Jin Park for Tom Ashby to Jin Park for Ben Okafor.",
+      "61'  0-0  No, it's Jin Park for Ben Okafor.",
+      "65'  0-0  Substitution: Sean O'Neil for Ed Novak.",
+      "* Added at 70'.",
+      "70'  0-0  We missed Sean O'Neil for Ed Novak.",
+      "80'  0-0  It's Sam For for Jan Müller.",
+    ]
+}
