@@ -71,3 +71,33 @@ test "a substitution's \"for\" may be in any case" {
       "80'  0-0  It's Sam For for Jan Müller.",
     ]
 }
+
+test "no word's case changes what a mark means" {
+  mark = each(
+    "score",
+    "own goal: novak (away)",
+    "yellow: ashby",
+    "cancel goal ht",
+    "cancel card ht",
+    "cancel sub ht",
+    "change ht to red: ashby",
+    "change ht to sub: 16 for 5",
+    "add ht sub: 16 for 5",
+    "sub: for for novak",
+    "sub: sam for for novak",
+    "sub: oneil for for",
+    "sub: oneil for sam for",
+    "sub: sam for (away) for novak",
+    "sub: oneil for sam for (away)",
+    "sub: oneil for for (away)",
+  )
+  start: List<Str> = ["bench: 16 Sam For", `HT {goal: Ashby} {red: Muller} {sub: Park for Okafor}`]
+  expected = printed(start + ["60 \{{mark}}"])
+  var spellings: List<Text> = [""]
+  for word in mark.words() {
+    cases = [Text(word), word.upper_ascii(), word[..1].upper_ascii() + word[1..]]
+    spellings = spellings.flat_map(before => cases.map(next => "{before} {next}"))
+  }
+
+  for typed in spellings { expect printed(start + ["60 \{{typed}}"]) == expected }
+}
