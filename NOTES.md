@@ -72,7 +72,9 @@ None.
 - A team's letters are counted as they're typed, without any `'s`, so `Æ`, `U21` and `A's` have one.
 - Parentheses that don't end a marked name are part of it. But if the name only comes to fit one
   player by a lone letter in them, as `Silva (c) (Town)` may fit Silva Costa, it's a mistake.
-- A substitution between two teams, or of a player for themselves, is a mistake.
+- If a substitution has "for" several times, it's cut at the first one in lower case, provided that
+  leaves a name on each side. Otherwise every "for" that does so has to give the same two players.
+ teams, or of a player for themselves, is a mistake.
 - A goal by a player who is off the field is flagged, and counts.
 - A second yellow card sends a player off. A card for a player on the bench is flagged, and counts.
   A yellow card for a player who was already sent off is flagged, and the summary lists it as a

@@ -79,6 +79,8 @@ start with `+`. If the sentence really does, write `90 {text: +4} is shown.`
 | `{add 38 yellow: Novak}` | a goal, card or substitution at 38' was missed | the names, and a new line at 38' |
 | `{text: Victoria Park}` | these words aren't a player's name | Victoria Park |
 
+A mark's keywords may be in any case, as in `{SUB: Park FOR Ashby}`.
+
 At each time, goals, cards and substitutions are numbered separately, in the order of their typing,
 so `{cancel sub 61#2}` names the second substitution at 61'. Yellows and reds count together. Added
 events get numbers, and canceled ones keep theirs. If a time has several of a kind, leaving out the
@@ -156,8 +158,8 @@ Proved:
   file with such an entry is accepted.
 - No two teammates have the same number.
 
-All the rest of reading the file is only tested. That includes making an entry of every line, and
-reading times, marks, and a team sheet's notes and nicknames.
+All the rest of reading the file is only tested. That includes making an entry of every line,
+reading times, marks, and a team sheet's notes and nicknames, and refusing a space in added time.
 
 ### Names in marks
 
@@ -170,7 +172,10 @@ Proved, once a mark has been split into words, initials and a team:
   player.
 
 Only tested:
-- That splitting, and ignoring case, accents and invisible characters.
+- That splitting, and ignoring case, accents and invisible characters. This includes which "for"
+  divides a substitution, and what counts as a team's whole name or as a word of two letters.
+- That a lone letter or a number in parentheses never picks between two players, unless it's a team's
+  whole name. The splitting refuses such a mark, even if its words fit just one player.
 - That the file is refused if a name isn't accepted.
 - That the event gets the player who was meant, and so that a nickname and a number give the same
   account.

@@ -131,13 +131,52 @@ fn read_action(keywords: [Str], who: Str, teams: Teams) -> Action? {
   }
 }
 
-// Each name has to be clear by itself, and isn't narrowed down by the other player's team.
-fn read_substitution(who: Str, teams: Teams) -> Action {
-  (on_name, some(off_name)) = who.cut_text(" for ")
-    else fail Problem { message: "a substitution is written \{sub: PLAYER ON for PLAYER OFF}" }
+const separator = " for "
 
-  on = teams.resolve(on_name)
-  off = teams.resolve(off_name)
+// A player or a team may be called For, so there can be several places to cut. The first that's in
+// lower case is preferred, which is how a reporter can say which is meant.
+fn read_substitution(who: Str, teams: Teams) -> Action {
+  cuts = find_separators(who)
+  in_lower_case = who.find_bytes(separator)
+  preferred = in_lower_case
+    else cuts.first()
+    else fail Problem { message: "a substitution is written \{sub: PLAYER ON for PLAYER OFF}" }
+  if cuts.size == 1 or (in_lower_case is some(cut) and is_between_names(who, cut, teams)) {
+    return substitution_at(who, preferred, teams)
+  }
+
+  // A later cut has more words before it than any name, and to try them all could be slow.
+  readings = cuts.first_items(teams.max_marked_words() + 1)
+    .filter(at => is_between_names(who, at, teams))
+    .map(at => substitution_at(who, at, teams))
+  first = readings.first() else return substitution_at(who, preferred, teams)
+  if readings.any(other => other != first) {
+    fail Problem { message: "\"{who}\" could be {readings.map(each => "{each}").join(" or ")}" }
+  }
+
+  first
+}
+
+// These may be in any case, and two may share a space.
+fn find_separators(text: [u8]) -> List<Int> {
+  var found = List<Int>()
+  for at, byte in text {
+    if byte == ' ' and text[at..].first_items(separator.size).equals_no_case_ascii(separator) {
+      found.push(at)
+    }
+  }
+
+  found
+}
+
+fn is_between_names(who: Str, cut: Int, teams: Teams) -> Bool {
+  teams.fits_anyone(who[..cut]) and teams.fits_anyone(who[cut + separator.size..])
+}
+
+// Each name has to be clear by itself, and isn't narrowed down by the other player's team.
+fn substitution_at(who: Str, cut: Int, teams: Teams) -> Action {
+  on = teams.resolve(who[..cut])
+  off = teams.resolve(who[cut + separator.size..])
   if on.side != off.side or on == off {
     fail Problem { message: "{teams.describe(on)} can't come on for {teams.describe(off)}" }
   }

@@ -101,3 +101,24 @@ test "no word's case changes what a mark means" {
 
   for typed in spellings { expect printed(start + ["60 \{{typed}}"]) == expected }
 }
+
+test "which \"for\" divides a substitution is never guessed" {
+  bench = "bench: 16 Sam For, 17 Sam Day = S, 18 For Lee, 19 Al For"
+  expect printed([bench, `60 {sub: Sam For for Lee}`])[0] == "60'  0-0  Sam For for For Lee"
+  expect printed([bench, `60 {SUB: AL FOR FOR LEE}`])[0] == "60'  0-0  Al For for For Lee"
+
+  two_sams = `"Sam" could be Sam For (Park Rovers 16) or Sam Day (Park Rovers 17)`
+  expect mistakes_in([
+    bench,
+    `60 {sub: Sam for For Lee}`,
+    `60 {sub: Sam FOR FOR Lee}`,
+    `60 {sub: S FOR FOR Lee}`,
+    `60 {sub: Sam For for Jones}`,
+  ])
+    == [
+      "8: {two_sams}",
+      "9: {two_sams}",
+      `10: "S FOR FOR Lee" could be Sam Day for For Lee or Sam For for For Lee`,
+      `11: "Jones" isn't on the team sheets`,
+    ]
+}

@@ -102,6 +102,17 @@ pub fn Teams.resolve(self, typed: Str) -> Player {
   }
 }
 
+pub fn Teams.fits_anyone(self, typed: Str) -> Bool {
+  reference = @read_reference(typed) catch Problem(_) { return false }
+  @players.any(player => reference.fits(player))
+}
+
+// No marked name fits with more words than a nickname, a player's name and a team's have together.
+pub fn Teams.max_marked_words(self) -> Int {
+  longest_name = @players.map(player => player.name.words.size).max() else 0
+  1 + longest_name + max(@home.words.size, @away.words.size)
+}
+
 pub spec fn have_own_numbers(players: [Player]) -> Bool {
   every player in players {
     players.count(other => other.side == player.side and other.number == player.number) == 1
