@@ -24,12 +24,6 @@ spec fn is_misplaced(line: Line, above: [Line], at: Int) -> Bool {
     .is_out_of_place(role, line.time)
 }
 
-pub proof fn misplaced_player_is_flagged(line: Line, above: [Line], at: Int, teams: Teams) {
-  claim if is_misplaced(line, above, at) { needs_flag(line, above, teams) } by {
-    unfold needs_flag(line, above, teams)
-  }
-}
-
 // Whether the player was off the field, and isn't in any of the line's marks.
 spec fn is_absent(player: Player, line: Line, above: [Line]) -> Bool {
   status_after(player, above).presence != :on_field

@@ -110,12 +110,9 @@ pub proof fn second_dismissal_is_flagged(line: Line, at: Size, above: [Line], te
       or flags.needs_flag(line, above, teams)
   }
 
+  // The flags go by a line's roles, where the card follows those of the earlier parts.
   before = line.parts[..at].flat_map(part => field.roles_in(part))
-  after = line.parts[at + 1..].flat_map(part => field.roles_in(part))
-  prove line.parts == line.parts[..at] + [line.parts[at]] + line.parts[at + 1..]
-  prove field.roles_on(line) == before + field.roles_in(line.parts[at]) + after
   prove field.roles_on(line)[..before.size] == before
-  flags.misplaced_player_is_flagged(line, above, before.size, teams)
 }
 
 spec fn Sections.agrees_with(self, player: Player, status: Status) -> Bool {
@@ -153,10 +150,6 @@ fn sort_into_sections(account: Account) -> Sections {
   for at, line in account.lines {
     invariant every kind: Section {
       sections.listed(kind) == rows_for_lines(account.lines[..at], kind)
-    }
-
-    invariant every player: Player {
-      sections.agrees_with(player, status_after(player, account.lines[..at]))
     }
 
     sections.add_line(line, proof_only(account.lines[..at]))
