@@ -45,3 +45,11 @@ sed -e '/^starting:/s/Novak/& = Bull/; /^starting:/s/Ashby/& = Tank (c)/; /^benc
   in > nicknamed
 test "$(grep -c 'bull.*Tank' nicknamed)" = 20000
 "$PROGRAM" nicknamed | cmp - out
+
+# A substitution with 200,000 places to cut is refused without trying each one.
+grep -E '^(home|away|starting|bench):' "$(dirname "$0")/../examples/derby.txt" > in
+awk 'BEGIN { printf "60 {sub: Park"; for (i = 0; i < 200000; i++) printf " FOR"; print " Ashby}" }' >> in
+code=0
+"$PROGRAM" in > out 2> err || code=$?
+test "$code" = 1
+grep -q "FOR Ashby\" isn't on the team sheets" err
