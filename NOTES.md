@@ -23,8 +23,8 @@ None.
 12. A lone letter or a number in a mark's parentheses never picks between two players, unless it's a
     team's whole name.
 13. The summary never shows a player sent off twice, unless the later card's line is flagged.
-14. A player whose name is typed just as the sheet has it, in a script that doesn't capitalize names,
-    is flagged as any other player would be.
+14. A player whose name is typed just as the sheet has it, in a script that doesn't capitalize
+    names, is flagged as any other player would be.
 
 ## Other rules
 - Entries with the same time stay in the order of their typing, and their events happen in that
@@ -70,11 +70,12 @@ None.
 - A team in parentheses that fits both teams rules nobody out. That includes `(home)` when the
   away team's name has that word, as Home Farm's does.
 - A team's letters are counted as they're typed, without any `'s`, so `Æ`, `U21` and `A's` have one.
+- If a team's name has a `(` that's never closed, a mark has to leave that `(` out.
 - Parentheses that don't end a marked name are part of it. But if the name only comes to fit one
   player by a lone letter in them, as `Silva (c) (Town)` may fit Silva Costa, it's a mistake.
 - If a substitution has "for" several times, it's cut at the first one in lower case, provided that
   leaves a name on each side. Otherwise every "for" that does so has to give the same two players.
- teams, or of a player for themselves, is a mistake.
+- A substitution between two teams, or of a player for themselves, is a mistake.
 - A goal by a player who is off the field is flagged, and counts.
 - A second yellow card sends a player off. A card for a player on the bench is flagged, and counts.
   A yellow card for a player who was already sent off is flagged, and the summary lists it as a

@@ -92,14 +92,14 @@ that was missed altogether can simply be typed late, with its own time, within t
 limits below.
 
 A standing red card for a booked player who has already been sent off at that same time is the same
-dismissal, as when a second yellow is also marked as a red. It's printed without a flag and keeps its
-number, but has no row under Cards. It has a row again if a correction makes it the dismissal.
+dismissal, as when a second yellow is also marked as a red. It's printed without a flag and keeps
+its number, but has no row under Cards. It has a row again if a correction makes it the dismissal.
 
 A player is named by any words of their name (`Okafor`, `Marco Silva`, `M. Silva`) or by a shirt
 number, and case and accents don't matter. Add the team if that isn't enough: `Silva (Rovers)`,
 `9 (home)`. A marked name that fits two players is a mistake. Names without a mark are left as they
-were typed, and are flagged if any player that they fit was off the field. A word in lower case, such
-as `park`, is no name, except in Georgian, which doesn't capitalize names.
+were typed, and are flagged if any player that they fit was off the field. A word in lower case,
+such as `park`, is no name, except in Georgian, which doesn't capitalize names.
 
 The parentheses at the end of a marked name give a team only if they hold one of these:
 - `home` or `away`.
@@ -174,8 +174,8 @@ Proved, once a mark has been split into words, initials and a team:
 Only tested:
 - That splitting, and ignoring case, accents and invisible characters. This includes which "for"
   divides a substitution, and what counts as a team's whole name or as a word of two letters.
-- That a lone letter or a number in parentheses never picks between two players, unless it's a team's
-  whole name. The splitting refuses such a mark, even if its words fit just one player.
+- That a lone letter or a number in parentheses never picks between two players, unless it's a
+  team's whole name. The splitting refuses such a mark, even if its words fit just one player.
 - That the file is refused if a name isn't accepted.
 - That the event gets the player who was meant, and so that a nickname and a number give the same
   account.
