@@ -1,20 +1,8 @@
 // Corrections to cards and substitutions, from the match file to all that's printed.
-import ./helpers { mistakes_in, printed, summary_of }
-import ./mistakes { Mistake, Refusal }
-import ./report
-
-const sheets = """
-  home: Town
-  starting: 4 Tom Ashby, 7 Ben Okafor
-  bench: 12 Jin Park, 14 Leo Brandt
-  away: Rovers
-  starting: 5 Ed Novak, 9 Rui Silva
-  """
-
-fn account_of(entries: [Str]) -> Text { report.write("{sheets}\n{entries.join("\n")}\n") }
+import ./helpers { mistakes_in, plain_sheets, printed, report_on, summary_of }
 
 test "a canceled card books nobody, and sends nobody off" {
-  expect account_of([
+  entries = [
     `10 {yellow: Novak} is booked.`,
     `20 {yellow: Novak} is booked too.`,
     `25 {goal: Novak} scores: {score}.`,
@@ -22,7 +10,8 @@ test "a canceled card books nobody, and sends nobody off" {
     `32 {cancel card 30} is overturned.`,
     `35 Okafor shoots.`,
     `HT {cancel card 10} was only a warning.`,
-  ]) == """
+  ]
+  expect report_on(entries, plain_sheets) == """
     Town v Rovers
 
         10'  0-0  Ed Novak is booked.
@@ -131,7 +120,7 @@ test "a cancellation that can't be read is a mistake" {
 }
 
 test "a card follows its new player and color, and so do second yellows" {
-  expect account_of([
+  entries = [
     `30 {yellow: Novak} is booked.`,
     `33 That booking was for {change 30 to yellow: Silva}, not Novak.`,
     `40 {red: Ashby} sees a card.`,
@@ -141,7 +130,8 @@ test "a card follows its new player and color, and so do second yellows" {
     `75 Novak clears.`,
     `80 {yellow: Ashby} is booked again.`,
     `85 Ashby shoots.`,
-  ]) == """
+  ]
+  expect report_on(entries, plain_sheets) == """
     Town v Rovers
 
         30'  0-0  Rui Silva is booked.
@@ -171,7 +161,7 @@ test "a card follows its new player and color, and so do second yellows" {
 }
 
 test "a changed card sends a player off at its own time, so earlier lines get flags" {
-  expect account_of([
+  entries = [
     `10 {yellow: Ashby} is booked.`,
     `20 {yellow: Novak} is booked.`,
     `22 {goal: Ashby} scores: {score}.`,
@@ -179,7 +169,8 @@ test "a changed card sends a player off at its own time, so earlier lines get fl
     `30 {yellow: Silva} is booked.`,
     `31 It's a red for {change 30 to red: Silva}.`,
     `35 Silva shoots, and Novak follows up.`,
-  ]) == """
+  ]
+  expect report_on(entries, plain_sheets) == """
     Town v Rovers
 
         10'  0-0  Tom Ashby is booked.
@@ -210,7 +201,7 @@ test "a changed card sends a player off at its own time, so earlier lines get fl
 }
 
 test "one of a minute's substitutions is canceled, and the other is changed" {
-  expect account_of([
+  entries = [
     `61 It's {sub: Park for Ashby} and {sub: Brandt for Okafor}.`,
     `62 Ashby finds Okafor.`,
     `63 {cancel sub 61#2} is called off, so Brandt sits down. It was {change 61#1 to sub: Park for Okafor}.`,
@@ -218,7 +209,8 @@ test "one of a minute's substitutions is canceled, and the other is changed" {
     `80 Now it's {sub: Brandt for Ashby}.`,
     `81 And {sub: Brandt for Ashby}.`,
     `82 We gave {cancel sub 81} twice.`,
-  ]) == """
+  ]
+  expect report_on(entries, plain_sheets) == """
     Town v Rovers
 
         61'  0-0  It's Jin Park for Ben Okafor and Leo Brandt for Ben Okafor.
@@ -253,7 +245,7 @@ test "one of a minute's substitutions is canceled, and the other is changed" {
 }
 
 test "an added card gets a number, and can be changed and then canceled" {
-  expect account_of([
+  entries = [
     `12 {goal: Okafor} scores, and {yellow: Novak} is booked.`,
     `14 We missed {add 12 yellow: Ashby}.`,
     `15 Make that {change 12#2 to red: Okafor}, and {cancel goal 12} is out: {score}.`,
@@ -261,7 +253,8 @@ test "an added card gets a number, and can be changed and then canceled" {
     `50 {yellow: Novak} again, so {red: Novak} is off.`,
     `52 {cancel card 50#1} is withdrawn.`,
     `55 Novak tackles Okafor.`,
-  ]) == """
+  ]
+  expect report_on(entries, plain_sheets) == """
     Town v Rovers
 
         12'  0-0  Ben Okafor scores, and Ed Novak is booked.
@@ -320,13 +313,12 @@ test "a change excuses the old and the new players in its entry, and nobody else
 }
 
 test "a canceled card can't be changed" {
-  expect account_of([
+  entries = [
     `40 {red: Ashby} is off.`,
     `43 {cancel card 40} is overturned.`,
     `44 It's a yellow for {change 40 to yellow: Ashby}.`,
-  ]) fails Refusal {
-    mistakes: [Mistake { line_number: 8, message: "the card at 40' was already canceled at 43'" }],
-  }
+  ]
+  expect mistakes_in(entries, plain_sheets) == ["8: the card at 40' was already canceled at 43'"]
 }
 
 test "a change has to name an event of the kind that it gives, and to change it" {

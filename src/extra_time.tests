@@ -1,18 +1,5 @@
 // Runs matches that go to extra time through the whole report.
-import ./helpers { early_full_time, late_half_time, mistakes_in, printed }
-import ./mistakes { Mistake }
-import ./report
-
-fn play_off(entries: [Str]) -> Text {
-  team_sheets = """
-    home: Town
-    starting: 4 Tom Ashby, 7 Ben Okafor
-    bench: 12 Jin Park
-    away: Rovers
-    starting: 5 Ed Novak, 9 Rui Silva
-    """
-  report.write("{team_sheets}\n{entries.join("\n")}\n")
-}
+import ./helpers { early_full_time, late_half_time, mistakes_in, plain_sheets, printed, report_on }
 
 test "each break in extra time has the score at that point" {
   entries = [
@@ -25,7 +12,7 @@ test "each break in extra time has the score at that point" {
     `118 {own goal: Silva} slices it in.`,
     `FT It ends {score}.`,
   ]
-  expect play_off(entries) == """
+  expect report_on(entries, plain_sheets) == """
     Town v Rovers
 
         10'  1-0  Ben Okafor heads in.
@@ -58,7 +45,7 @@ test "the breaks in extra time may be typed late, in lower case and in a correct
     `105+12 {goal: Silva} scores.`,
     `90+11 Ashby limps.`,
   ]
-  expect play_off(entries) == """
+  expect report_on(entries, plain_sheets) == """
     Town v Rovers
 
      90+11'  0-0  Ashby limps.
@@ -119,11 +106,6 @@ test "with a goal at every time, each break counts those up to and including it,
   expect printed(entries.map(text => text[..])) == expected
 }
 
-fn mistakes_in_play_off(entries: [Str]) -> List<Mistake> {
-  _ = play_off(entries) catch refusal { return refusal.mistakes }
-  []
-}
-
 test "FT for the break before extra time is a mistake" {
   entries = [
     `10 {goal: Okafor} heads in.`,
@@ -132,12 +114,12 @@ test "FT for the break before extra time is a mistake" {
     `100 {goal: Okafor} again.`,
     `FT It ends {score}.`,
   ]
-  expect mistakes_in_play_off(entries) == [Mistake { line_number: 8, message: early_full_time }]
+  expect mistakes_in(entries, plain_sheets) == ["8: {early_full_time}"]
 }
 
 test "HT for half-time in extra time is a mistake" {
   entries = [`HT It's {score}.`, `100 {goal: Okafor} heads in.`, `HT They change ends at {score}.`]
-  expect mistakes_in_play_off(entries) == [Mistake { line_number: 8, message: late_half_time }]
+  expect mistakes_in(entries, plain_sheets) == ["8: {late_half_time}"]
 }
 
 test "a time inside a mark doesn't put its entry in extra time" {
@@ -146,7 +128,7 @@ test "a time inside a mark doesn't put its entry in extra time" {
     `FT It ends {score}, after a goal by {add 93 goal: Novak}.`,
     `HT It's {score}.`,
   ]
-  expect play_off(entries) == """
+  expect report_on(entries, plain_sheets) == """
     Town v Rovers
 
         10'  1-0  Ben Okafor heads in.

@@ -11,6 +11,15 @@ pub const team_sheets = """
   bench: 15 Sean O'Neil
   """
 
+// These have no nicknames, and no name fits two players. The first entry is on line 6.
+pub const plain_sheets = """
+  home: Town
+  starting: 4 Tom Ashby, 7 Ben Okafor
+  bench: 12 Jin Park, 14 Leo Brandt
+  away: Rovers
+  starting: 5 Ed Novak, 9 Rui Silva
+  """
+
 pub const early_full_time: Text =
   "FT is the end of the whole match, but an entry in extra time follows: "
     + "write ET for the break before extra time, and stoppage time like 90+3"
@@ -19,7 +28,11 @@ pub const late_half_time: Text =
   "HT is the break after 45 minutes, but this follows an entry in extra time: "
     + "write ETHT, or move the entry up if it's a late one for the first break"
 
-pub fn report_on(entries: [Str]) -> Text { report.write("{team_sheets}\n{entries.join("\n")}") }
+fn match_file(entries: [Str], sheets: Str) -> Text { "{sheets}\n{entries.join("\n")}" }
+
+pub fn report_on(entries: [Str], sheets: Str = team_sheets) -> Text {
+  report.write(match_file(entries, sheets))
+}
 
 // The lines of commentary that are printed for these entries, without their indentation.
 pub fn printed(entries: [Str]) -> List<Text> {
@@ -28,8 +41,13 @@ pub fn printed(entries: [Str]) -> List<Text> {
   commentary.lines().map(line => Text(line.trim()))
 }
 
-pub fn mistakes_in(entries: [Str]) -> List<Text> {
-  _ = report_on(entries) catch refusal {
+pub fn mistakes_in(entries: [Str], sheets: Str = team_sheets) -> List<Text> {
+  mistakes_in_file(match_file(entries, sheets))
+}
+
+// Each mistake, after the number of its line.
+pub fn mistakes_in_file(file: [u8]) -> List<Text> {
+  _ = report.write(file) catch refusal {
     return refusal.mistakes.map(mistake => "{mistake.line_number}: {mistake.message}")
   }
 

@@ -1,10 +1,4 @@
-fn mistakes_in(input: [u8]) -> List<Text> {
-  _ = read(input) catch refusal {
-    return refusal.mistakes.map(mistake => "{mistake.line_number}: {mistake.message}")
-  }
-
-  []
-}
+import ./helpers { mistakes_in, mistakes_in_file }
 
 test "reads the team sheets, whatever the line endings, spacing and order" {
   input = "\u{feff}Away: Rovers\r\nBench: 1  Al Day\r\n\r\nhome:\tTown\r\n"
@@ -27,7 +21,7 @@ test "lists the mistakes in the team sheets" {
     home: City
     away:
     """
-  expect mistakes_in(input) == [
+  expect mistakes_in_file(input) == [
     "1: expected \"home:\" or \"away:\" before the players",
     "3: two home players have the number 1",
     "4: expected a shirt number and a name, but found \"Ed Kay\"",
@@ -39,23 +33,23 @@ test "lists the mistakes in the team sheets" {
 }
 
 test "both team sheets come before the commentary" {
-  expect mistakes_in("")
+  expect mistakes_in_file("")
     == ["1: expected a team sheet that starts with \"home: TEAM\" before the commentary"]
-  expect mistakes_in("home: Town\n1 Kick-off.\naway: Rovers")
+  expect mistakes_in_file("home: Town\n1 Kick-off.\naway: Rovers")
     == ["2: expected a team sheet that starts with \"away: TEAM\" before the commentary"]
-  expect mistakes_in("home: Town\naway: Rovers\n1 Kick-off.\nbench: 12 Al Day")
+  expect mistakes_in_file("home: Town\naway: Rovers\n1 Kick-off.\nbench: 12 Al Day")
     == ["4: the team sheets have to come before the commentary"]
 }
 
 test "a line that isn't UTF-8 is a mistake" {
-  expect mistakes_in(concat(["home: Town\naway: M", [u8(0xfc)], "nster"]))
+  expect mistakes_in_file(concat(["home: Town\naway: M", [u8(0xfc)], "nster"]))
     == ["2: the line isn't UTF-8"]
 }
 
-const two_sheets = "home: Town\nstarting: 7 Ben Okafor\naway: Rovers\n"
+const two_sheets = "home: Town\nstarting: 7 Ben Okafor\naway: Rovers"
 
 test "added time with a space before it is a mistake" {
-  expect mistakes_in("{two_sheets}90+1 Still \{score}.\n90 +3 \{goal: Okafor} scores.")
+  expect mistakes_in([`90+1 Still {score}.`, `90 +3 {goal: Okafor} scores.`], two_sheets)
     == [`5: added time has no space before its "+", so write it like 90+3`]
 }
 
@@ -66,8 +60,8 @@ test "no space inside added time gets an entry or a correction accepted at anoth
       for form in ["_+3", "_+3'", "_+_3", "+_3", "_+10"] {
         time = "{minute}{apostrophe}{form.replace("_", space)}"
         for entry in [`_ {goal: Okafor}`, "_", `FT {add _ goal: Okafor}`, `FT {cancel _}`] {
-          line = entry.replace("_", time)
-          expect (line, mistakes_in("{two_sheets}{line}").size) == (line, 1)
+          // This only reads the file, since the cancellation would be refused later in any case.
+          expect read("{two_sheets}\n{entry.replace("_", time)}") fails Refusal { mistakes: [_] }
         }
       }
     }
@@ -77,8 +71,8 @@ test "no space inside added time gets an entry or a correction accepted at anoth
 test "words may start with a plus sign wherever it couldn't be added time" {
   others: List<Text> = ["45+1", "90+3'", "HT", "ET", "ETHT", "FT"]
   for time in List.filled_by(121, minute => "{minute}") + others {
-    is_accepted = mistakes_in("{two_sheets}{time} +1 for effort.").is_empty()
+    is_accepted = mistakes_in(["{time} +1 for effort."], two_sheets).is_empty()
     expect (time, is_accepted) == (time, time is not "45" | "90" | "105" | "120")
-    expect mistakes_in("{two_sheets}{time} \{text: +4} is shown.\n{time} It's +4.").is_empty()
+    expect mistakes_in(["{time} \{text: +4} is shown.", "{time} It's +4."], two_sheets).is_empty()
   }
 }

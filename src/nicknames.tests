@@ -1,8 +1,8 @@
 // These tests run commentary with nicknames through the whole report.
-import ./report
+import ./helpers { mistakes_in, report_on }
 
 // This takes up five lines, so the first entry is on line 6.
-const team_sheets = """
+const sheets = """
   home: Town
   starting: 4 Tom Ashby = Tank (c), 7 Ben Okafor, 9 Marco Silva=Zé
   bench: 12 Jin Park = Sparky
@@ -10,26 +10,15 @@ const team_sheets = """
   starting: 5 Ed Novak = Bull, 9 Rui Silva
   """
 
-fn report_on(entries: [Str], sheets: Str = team_sheets) -> Text {
-  report.write("{sheets}\n{entries.join("\n")}\n")
-}
-
-fn mistakes_in(entries: [Str], sheets: Str = team_sheets) -> List<Text> {
-  _ = report_on(entries, sheets) catch refusal {
-    return refusal.mistakes.map(mistake => "{mistake.line_number}: {mistake.message}")
-  }
-
-  []
-}
-
 test "a nickname in a mark prints its player's full name" {
-  expect report_on([
+  entries = [
     `12 {goal: Tank} heads in. {score}.`,
     `30 {yellow: bull (Rovers)} is booked.`,
     `44 {own goal: Ze} slices it in. {score}.`,
     `60 It's {sub: Sparky for Tank}.`,
     `70 {goal: Park} scores. {score}.`,
-  ]) == """
+  ]
+  expect report_on(entries, sheets) == """
     Town v Rovers
 
         12'  1-0  Tom Ashby heads in. 1-0.
@@ -55,14 +44,15 @@ test "a nickname in a mark prints its player's full name" {
 }
 
 test "a correction may use a nickname, alone or in front of a name" {
-  expect report_on([
+  entries = [
     `12 {goal: Okafor} scores. {score}.`,
     `14 It was an own goal by {change 12 to own goal: Bull}.`,
     `30 {red: Tank} sees a card.`,
     `32 It's only a yellow for {change 30 to yellow: Tank Ashby}.`,
     `40 We missed a card for {add 35 yellow: Zé Silva}.`,
     `42 Tank clears.`,
-  ]) == """
+  ]
+  expect report_on(entries, sheets) == """
     Town v Rovers
 
         12'  1-0  Ed Novak scores. 1-0.
@@ -89,20 +79,21 @@ test "a correction may use a nickname, alone or in front of a name" {
 }
 
 test "an initial doesn't stand for a nickname" {
-  expect mistakes_in([`12 {goal: Z. Silva} scores.`]) == [`6: "Z. Silva" isn't on the team sheets`]
+  expect mistakes_in([`12 {goal: Z. Silva} scores.`], sheets)
+    == [`6: "Z. Silva" isn't on the team sheets`]
 }
 
 test "a nickname doesn't fit the other team" {
-  expect mistakes_in([`12 {goal: Tank} scores.`, `20 {goal: Tank (Rovers)} scores.`])
+  expect mistakes_in([`12 {goal: Tank} scores.`, `20 {goal: Tank (Rovers)} scores.`], sheets)
     == [`7: "Tank (Rovers)" isn't on the team sheets`]
 }
 
 test "a nickname of two words, or of none, refuses the file" {
   entries: List<Str> = [`12 {goal: Okafor} scores.`]
   rule = "has to be one word that begins with a letter"
-  expect mistakes_in(entries, team_sheets.replace("Sparky", "Little Spark"))
+  expect mistakes_in(entries, sheets.replace("Sparky", "Little Spark"))
     == ["3: the nickname in \"12 Jin Park = Little Spark\" {rule}"]
-  expect mistakes_in(entries, team_sheets.replace("Tank ", ""))
+  expect mistakes_in(entries, sheets.replace("Tank ", ""))
     == ["2: the nickname in \"4 Tom Ashby = (c)\" {rule}"]
 }
 
@@ -118,29 +109,29 @@ test "a marked nickname only comes in front of a name that fits the same player"
     "Z Silva",
     "Tan",
   )
-  expect mistakes_in(["12 \{goal: {typed}}"]) == ["6: \"{typed}\" isn't on the team sheets"]
+  expect mistakes_in(["12 \{goal: {typed}}"], sheets) == ["6: \"{typed}\" isn't on the team sheets"]
 }
 
 test "a nickname that fits two players is never guessed" {
   (listing, name) = each(("Al Orr = ZE", "Al Orr"), ("Zé Orr", "Zé Orr"), ("Al Ze = Ace", "Al Ze"))
   bench = "bench: 16 {listing}"
-  expect mistakes_in([bench, `12 {goal: Zé}`])
+  expect mistakes_in([bench, `12 {goal: Zé}`], sheets)
     == ["7: \"Zé\" could be Marco Silva (Town 9) or {name} (Rovers 16)"]
-  expect report_on([bench, `12 {goal: Zé Silva} {yellow: Zé (Town)} {red: Zé (away)}`])
-    == report_on([bench, `12 {goal: Marco} {yellow: Marco} {red: 16}`])
+  expect report_on([bench, `12 {goal: Zé Silva} {yellow: Zé (Town)} {red: Zé (away)}`], sheets)
+    == report_on([bench, `12 {goal: Marco} {yellow: Marco} {red: 16}`], sheets)
 }
 
 test "a nickname that's in its own player's name fits just that player" {
   bench = "bench: 16 Al Orr = Al"
-  expect report_on([bench, "12 \{goal: {each("Al", "Al Orr")}}"])
-    == report_on([bench, `12 {goal: 16}`])
+  expect report_on([bench, "12 \{goal: {each("Al", "Al Orr")}}"], sheets)
+    == report_on([bench, `12 {goal: 16}`], sheets)
 }
 
 test "a marked nickname of one letter fits unless a period makes it an initial" {
   bench = "bench: 16 Al Silva = R"
-  expect report_on([bench, `12 {goal: R} {yellow: R Al} {red: R. Silva}`])
-    == report_on([bench, `12 {goal: 16} {yellow: 16} {red: Rui}`])
-  expect mistakes_in([bench, `12 {goal: R Silva}`])
+  expect report_on([bench, `12 {goal: R} {yellow: R Al} {red: R. Silva}`], sheets)
+    == report_on([bench, `12 {goal: 16} {yellow: 16} {red: Rui}`], sheets)
+  expect mistakes_in([bench, `12 {goal: R Silva}`], sheets)
     == [`7: "R Silva" could be Rui Silva (Rovers 9) or Al Silva (Rovers 16)`]
 }
 
@@ -170,14 +161,14 @@ test "any mark gives the same account with a nickname as with the number and tea
     + "\n30 Ashby, Silva and Park wait."
 
   // These sheets have no nicknames, so none can be in their account.
-  var plain: Text = team_sheets
+  var plain: Text = sheets
   for given in [" = Tank", "=Zé", " = Sparky", " = Bull"] { plain = plain.replace(given, "") }
-  expect report_on([entries.replace("_", nickname)])
+  expect report_on([entries.replace("_", nickname)], sheets)
     == report_on([entries.replace("_", number)], plain)
 }
 
 test "a nickname without a mark is left as it was typed, and is flagged" {
-  expect report_on([
+  entries = [
     `10 Sparky shoots.`,
     `20 Tank clears.`,
     `60 It's {sub: Park for Ashby}.`,
@@ -185,7 +176,8 @@ test "a nickname without a mark is left as it was typed, and is flagged" {
     `70 Tank's header goes wide.`,
     `75 Tank Ashby clears.`,
     `80 Songs from the {text: Tank End}.`,
-  ]) == """
+  ]
+  expect report_on(entries, sheets) == """
     Town v Rovers
 
         10'  0-0  Sparky shoots.
@@ -210,13 +202,14 @@ test "a nickname without a mark is left as it was typed, and is flagged" {
 }
 
 test "an unmarked nickname and the name after it are one name" {
-  expect report_on([
+  entries = [
     `20 {red: Rui Silva} is off.`,
     `25 Zé Silva shoots.`,
     `30 Silva shoots.`,
     `35 {red: Zé} is off, and Zé can't believe it.`,
     `40 Zé Silva crosses.`,
-  ]) == """
+  ]
+  expect report_on(entries, sheets) == """
     Town v Rovers
 
         20'  0-0  Rui Silva is off.
@@ -239,17 +232,19 @@ test "an unmarked nickname and the name after it are one name" {
 }
 
 test "an unmarked nickname that fits two players is flagged if either was off the field" {
-  expect report_on(["bench: 16 Al Orr = tank", "10 TANK clears.", "20 Tank Ashby fills the tank."])
-    == """
-      Town v Rovers
+  expect report_on(
+    ["bench: 16 Al Orr = tank", "10 TANK clears.", "20 Tank Ashby fills the tank."],
+    sheets,
+  ) == """
+    Town v Rovers
 
-          10'  0-0  TANK clears.
-                    ! "TANK" fits 2 players, and Al Orr (Rovers 16) was on the bench.
-          20'  0-0  Tank Ashby fills the tank.
+        10'  0-0  TANK clears.
+                  ! "TANK" fits 2 players, and Al Orr (Rovers 16) was on the bench.
+        20'  0-0  Tank Ashby fills the tank.
 
-      Summary: Town 0-0 Rovers
+    Summary: Town 0-0 Rovers
 
-      Flagged lines: 10'
+    Flagged lines: 10'
 
-      """
+    """
 }

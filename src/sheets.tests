@@ -1,11 +1,6 @@
 import random { Rng }
-import ./mistakes { Mistake }
+import ./helpers { mistakes_in_file }
 import ./report
-
-fn mistakes_in(file: Str) -> List<Mistake> {
-  _ = report.write(file) catch refusal { return refusal.mistakes }
-  []
-}
 
 test "a player's notes aren't printed or flagged, but a team's name keeps its parentheses" {
   file = """
@@ -49,7 +44,7 @@ test "a marked name doesn't fit a note" {
     20 \{yellow: GK} is booked.
 
     """
-  expect mistakes_in(file) == [Mistake { line_number: 5, message: `"GK" isn't on the team sheets` }]
+  expect mistakes_in_file(file) == [`5: "GK" isn't on the team sheets`]
 }
 
 test "a player with a number and notes but no name is a mistake" {
@@ -63,7 +58,7 @@ test "a player with a number and notes but no name is a mistake" {
 
     """
   message = "expected a shirt number and a name, but found \"{player}\""
-  expect mistakes_in(file) == [Mistake { line_number: 2, message }]
+  expect mistakes_in_file(file) == ["2: {message}"]
 }
 
 test "parentheses that don't end a name are part of it" {
@@ -71,9 +66,8 @@ test "parentheses that don't end a name are part of it" {
   expect without_notes("{name}{each("", " (c)")}") == name
 }
 
-fn unpaired(player: Str) -> Mistake {
-  message = "the parentheses in \"{player}\" don't pair up, and a note can't have a comma"
-  Mistake { line_number: 2, message }
+fn unpaired(player: Str) -> Text {
+  "2: the parentheses in \"{player}\" don't pair up, and a note can't have a comma"
 }
 
 test "a note with a comma isn't read as two players" {
@@ -85,25 +79,26 @@ test "a note with a comma isn't read as two players" {
     10 \{goal: Ashby} heads in.
 
     """
-  expect mistakes_in(file) == [unpaired("4 Tom Ashby (c")]
-  expect mistakes_in("home: Town\nstarting: 1 Alan Frost (GK, c)") == [unpaired("1 Alan Frost (GK")]
+  expect mistakes_in_file(file) == [unpaired("4 Tom Ashby (c")]
+  expect mistakes_in_file("home: Town\nstarting: 1 Alan Frost (GK, c)")
+    == [unpaired("1 Alan Frost (GK")]
 }
 
 test "a player whose parentheses don't pair up is a mistake" {
   name = each("Alan Frost (GK", "Alan Frost GK)", "Alan )Al( Frost", "Alan Frost ((GK)", "(GK")
   player = "1 {name}{each("", " (c)")}"
-  expect mistakes_in("home: Town\n{each("starting", "bench")}: 4 Tom Ashby (c), {player}")
+  expect mistakes_in_file("home: Town\n{each("starting", "bench")}: 4 Tom Ashby (c), {player}")
     == [unpaired(player)]
 }
 
 test "a team's parentheses needn't pair up" {
-  expect mistakes_in("home: Town (W\naway: Rovers (W, U21)") == []
+  expect mistakes_in_file("home: Town (W\naway: Rovers (W, U21)") == []
 }
 
 test "a note doesn't stand in for a comma" {
   list = "1 Alan Frost (GK) 4 Tom Ashby (c)"
   message = "expected a shirt number and a name, but found \"{list}\""
-  expect mistakes_in("home: Town\nstarting: {list}") == [Mistake { line_number: 2, message }]
+  expect mistakes_in_file("home: Town\nstarting: {list}") == ["2: {message}"]
 }
 
 fn listed(item: Str) -> Player { read_player(item, :home, is_starter: true) }
@@ -136,8 +131,8 @@ test "anything but one word that begins with a letter is a mistake after =" {
   )
   player = "12 Jin Park ={wrong}"
   message = "the nickname in \"{player}\" has to be one word that begins with a letter"
-  expect mistakes_in("home: Town\nstarting: 4 Tom Ashby\nbench: {player}, 14 Luuk de Jong")
-    == [Mistake { line_number: 3, message }]
+  expect mistakes_in_file("home: Town\nstarting: 4 Tom Ashby\nbench: {player}, 14 Luuk de Jong")
+    == ["3: {message}"]
 }
 
 test "the parentheses after a nickname have to pair up too" {
@@ -151,7 +146,7 @@ test "the parentheses after a nickname have to pair up too" {
 test "a player with a nickname still needs a number and a name" {
   player = each("4 = Tank", "4=Tank", "4 (c) = Tank", "= Tank", "Tom Ashby = Tank")
   message = "expected a shirt number and a name, but found \"{player}\""
-  expect mistakes_in("home: Town\nstarting: {player}") == [Mistake { line_number: 2, message }]
+  expect mistakes_in_file("home: Town\nstarting: {player}") == ["2: {message}"]
 }
 
 test "a team's name keeps its =, and so do the parentheses inside a player's" {
@@ -215,6 +210,6 @@ test "adding notes to the team sheets never changes the account or its mistakes"
   expect report.write("{noted}\n{commentary}") == report.write("{plain}\n{commentary}")
 
   refused = "1 \{red: GK}\n2 \{red: Ashby c}\n3 \{red: Ashby (c)}\n4 \{red: Silva}"
-  expect mistakes_in("{plain}\n{refused}").size == 4
-  expect mistakes_in("{noted}\n{refused}") == mistakes_in("{plain}\n{refused}")
+  expect mistakes_in_file("{plain}\n{refused}").size == 4
+  expect mistakes_in_file("{noted}\n{refused}") == mistakes_in_file("{plain}\n{refused}")
 }
