@@ -1,10 +1,10 @@
-import ./helpers { printed }
+import ./helpers { printed, team_sheets, with_away_bench, with_away_starters }
 import ./report
 
 // Each flag, after the time of the line that it's under.
-fn flags_on(entries: [Str]) -> List<Text> {
+fn flags_on(entries: [Str], sheets: Str = team_sheets) -> List<Text> {
   var flags = List<Text>(), time = ""
-  for row in printed(entries) {
+  for row in printed(entries, sheets) {
     if row.starts_with("! ") {
       flags.push("{time} {row[2..]}")
     } else if not row.starts_with("* ") {
@@ -139,22 +139,22 @@ test "a name is found before 'll or 'd" {
   sentence = each("Park'll take it.", "Jin Park’d scored.", "PARK'LL TAKE IT")
   expect flags_on(["10 {sentence}"]) == ["10' Jin Park (Town 12) was on the bench."]
   expect flags_on([`5 {red: Marco}`, "10 Rui Silva'll take it."]).is_empty()
-  expect flags_on(["bench: 16 Ali Sa'd", "10 Sa'd runs."])
+  expect flags_on(["10 Sa'd runs."], with_away_bench("16 Ali Sa'd"))
     == ["10' Ali Sa'd (Park Rovers 16) was on the bench."]
 }
 
 test "a name of one letter is found at the end of a sentence, but an initial isn't" {
-  expect flags_on([
-    "bench: 16 Jae O, 17 김 민수, 18 B. Lund",
+  sheets = with_away_bench("16 Jae O, 17 김 민수, 18 B. Lund")
+  entries = [
     "10 Over to O.",
     "20 Over to 김. Ashby waits.",
     "30 Time for plan B. Or plan P.",
     "40 Over to Ben O.",
-  ])
-    == [
-      "10' Jae O (Park Rovers 16) was on the bench.",
-      "20' 김 민수 (Park Rovers 17) was on the bench.",
-    ]
+  ]
+  expect flags_on(entries, sheets) == [
+    "10' Jae O (Park Rovers 16) was on the bench.",
+    "20' 김 민수 (Park Rovers 17) was on the bench.",
+  ]
 }
 
 test "a name is found right after an emoji" {
@@ -163,22 +163,19 @@ test "a name is found right after an emoji" {
 
 test "a name isn't hidden by a word beside it" {
   sentence = each("It's Park's Rovers debut.", "Nobody can mark Park.", "A Mark-Park one-two.")
-  expect flags_on(["starting: 2 Mark Park", "10 {sentence}"])
+  expect flags_on(["10 {sentence}"], with_away_starters("2 Mark Park"))
     == [`10' "Park" fits 2 players, and Jin Park (Town 12) was on the bench.`]
 }
 
 test "a name that's typed as it's listed doesn't flag somebody else" {
-  expect flags_on([
-    "starting: 2 Kim Min-jae, 3 Jerry St. John",
-    "bench: 16 Kim Min-woo, 17 John Orr",
-    "10 Kim Min-jae clears.",
-    "20 Jerry St. John clears.",
-  ]) == []
+  starters = with_away_starters("2 Kim Min-jae, 3 Jerry St. John")
+  sheets = with_away_bench("16 Kim Min-woo, 17 John Orr", starters)
+  expect flags_on(["10 Kim Min-jae clears.", "20 Jerry St. John clears."], sheets) == []
 }
 
 test "the words A and I aren't the initials on a team sheet" {
-  expect flags_on(["bench: 16 A. Lund, 17 I. Orr", "10 A corner, I'd say."]) == []
-  expect flags_on(["starting: 2 A. Park", "10 A Park corner."])
+  expect flags_on(["10 A corner, I'd say."], with_away_bench("16 A. Lund, 17 I. Orr")) == []
+  expect flags_on(["10 A Park corner."], with_away_starters("2 A. Park"))
     == [`10' "Park" fits 2 players, and Jin Park (Town 12) was on the bench.`]
 }
 
@@ -188,7 +185,7 @@ test "a name is found before 've or 're" {
 }
 
 test "a name isn't found before 't" {
-  expect flags_on(["bench: 16 Emre Can", "10 Can't they score?"]) == []
+  expect flags_on(["10 Can't they score?"], with_away_bench("16 Emre Can")) == []
 }
 
 test "an unmarked name or nickname in Georgian is flagged" {

@@ -20,6 +20,16 @@ pub const plain_sheets = """
   starting: 5 Ed Novak, 9 Rui Silva
   """
 
+// These two add a line of players to the last team on the sheets, which is always the away team. So
+// the entries start one line later.
+pub fn with_away_starters(players: Str, sheets: Str = team_sheets) -> Text {
+  "{sheets}\nstarting: {players}"
+}
+
+pub fn with_away_bench(players: Str, sheets: Str = team_sheets) -> Text {
+  "{sheets}\nbench: {players}"
+}
+
 pub const early_full_time: Text =
   "FT is the end of the whole match, but an entry in extra time follows: "
     + "write ET for the break before extra time, and stoppage time like 90+3"
@@ -35,8 +45,8 @@ pub fn report_on(entries: [Str], sheets: Str = team_sheets) -> Text {
 }
 
 // The lines of commentary that are printed for these entries, without their indentation.
-pub fn printed(entries: [Str]) -> List<Text> {
-  output = report_on(entries)
+pub fn printed(entries: [Str], sheets: Str = team_sheets) -> List<Text> {
+  output = report_on(entries, sheets)
   commentary = output.split_text("\n\n").get(1) else panic("the commentary follows the heading")
   commentary.lines().map(line => Text(line.trim()))
 }

@@ -1,4 +1,4 @@
-import ./helpers { mistakes_in, printed }
+import ./helpers { mistakes_in, printed, with_away_bench, with_away_starters }
 
 test "a mark is printed as the names on the team sheet" {
   expect printed([
@@ -44,32 +44,31 @@ test "an invisible character or another apostrophe on a team sheet doesn't hide 
     ("Oka\u{ad}for", "Okafor", "Ben Okafor (Town 7)"),
     ("O‘Neil", "O'Neil", "Sean O'Neil (Park Rovers 15)"),
   )
-  expect mistakes_in(["starting: 2 Tim {listed}", "10 \{goal: {typed}}"])
+  expect mistakes_in(["10 \{goal: {typed}}"], with_away_starters("2 Tim {listed}"))
     == ["8: \"{typed}\" could be {other} or Tim {listed} (Park Rovers 2)"]
 }
 
 test "an initial with no period isn't guessed to be the player who is listed by it" {
-  expect mistakes_in(["starting: 2 M. Silva", `10 {goal: M Silva}`])
+  expect mistakes_in([`10 {goal: M Silva}`], with_away_starters("2 M. Silva"))
     == [`8: "M Silva" could be Marco Silva (Town 9) or M. Silva (Park Rovers 2)`]
 }
 
 test "a substitution's \"for\" may be in any case" {
-  expect printed([
-    "bench: 16 Sam For",
+  entries = [
     `60 It's {SUB: Park FOR Ashby}.`,
     `61 No, it's {change 60 to sub: Park For Okafor}.`,
     `70 We missed {add 65 sub: O'Neil FOR Novak}.`,
     `80 It's {sub: Sam For for Muller}.`,
-  ])
-    == [
-      "60'  0-0  It's Jin Park for Ben Okafor.",
-      "* Changed at 61' from Jin Park for Tom Ashby to Jin Park for Ben Okafor.",
-      "61'  0-0  No, it's Jin Park for Ben Okafor.",
-      "65'  0-0  Substitution: Sean O'Neil for Ed Novak.",
-      "* Added at 70'.",
-      "70'  0-0  We missed Sean O'Neil for Ed Novak.",
-      "80'  0-0  It's Sam For for Jan Müller.",
-    ]
+  ]
+  expect printed(entries, with_away_bench("16 Sam For")) == [
+    "60'  0-0  It's Jin Park for Ben Okafor.",
+    "* Changed at 61' from Jin Park for Tom Ashby to Jin Park for Ben Okafor.",
+    "61'  0-0  No, it's Jin Park for Ben Okafor.",
+    "65'  0-0  Substitution: Sean O'Neil for Ed Novak.",
+    "* Added at 70'.",
+    "70'  0-0  We missed Sean O'Neil for Ed Novak.",
+    "80'  0-0  It's Sam For for Jan Müller.",
+  ]
 }
 
 test "no word's case changes what a mark means" {
@@ -91,34 +90,34 @@ test "no word's case changes what a mark means" {
     "sub: oneil for sam for (away)",
     "sub: oneil for for (away)",
   )
-  start: List<Str> = ["bench: 16 Sam For", `HT {goal: Ashby} {red: Muller} {sub: Park for Okafor}`]
-  expected = printed(start + ["60 \{{mark}}"])
+  sheets = with_away_bench("16 Sam For")
+  start = `HT {goal: Ashby} {red: Muller} {sub: Park for Okafor}`
+  expected = printed([start, "60 \{{mark}}"], sheets)
   var spellings: List<Text> = [""]
   for word in mark.words() {
     cases = [Text(word), word.upper_ascii(), word[..1].upper_ascii() + word[1..]]
     spellings = spellings.flat_map(before => cases.map(next => "{before} {next}"))
   }
 
-  for typed in spellings { expect printed(start + ["60 \{{typed}}"]) == expected }
+  for typed in spellings { expect printed([start, "60 \{{typed}}"], sheets) == expected }
 }
 
 test "which \"for\" divides a substitution is never guessed" {
-  bench = "bench: 16 Sam For, 17 Sam Day = S, 18 For Lee, 19 Al For"
-  expect printed([bench, `60 {sub: Sam For for Lee}`])[0] == "60'  0-0  Sam For for For Lee"
-  expect printed([bench, `60 {SUB: AL FOR FOR LEE}`])[0] == "60'  0-0  Al For for For Lee"
+  sheets = with_away_bench("16 Sam For, 17 Sam Day = S, 18 For Lee, 19 Al For")
+  expect printed([`60 {sub: Sam For for Lee}`], sheets)[0] == "60'  0-0  Sam For for For Lee"
+  expect printed([`60 {SUB: AL FOR FOR LEE}`], sheets)[0] == "60'  0-0  Al For for For Lee"
 
   two_sams = `"Sam" could be Sam For (Park Rovers 16) or Sam Day (Park Rovers 17)`
-  expect mistakes_in([
-    bench,
+  entries = [
     `60 {sub: Sam for For Lee}`,
     `60 {sub: Sam FOR FOR Lee}`,
     `60 {sub: S FOR FOR Lee}`,
     `60 {sub: Sam For for Jones}`,
-  ])
-    == [
-      "8: {two_sams}",
-      "9: {two_sams}",
-      `10: "S FOR FOR Lee" could be Sam Day for For Lee or Sam For for For Lee`,
-      `11: "Jones" isn't on the team sheets`,
-    ]
+  ]
+  expect mistakes_in(entries, sheets) == [
+    "8: {two_sams}",
+    "9: {two_sams}",
+    `10: "S FOR FOR Lee" could be Sam Day for For Lee or Sam For for For Lee`,
+    `11: "Jones" isn't on the team sheets`,
+  ]
 }

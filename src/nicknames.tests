@@ -1,5 +1,5 @@
 // These tests run commentary with nicknames through the whole report.
-import ./helpers { mistakes_in, report_on }
+import ./helpers { mistakes_in, report_on, with_away_bench }
 
 // This takes up five lines, so the first entry is on line 6.
 const sheets = """
@@ -114,24 +114,24 @@ test "a marked nickname only comes in front of a name that fits the same player"
 
 test "a nickname that fits two players is never guessed" {
   (listing, name) = each(("Al Orr = ZE", "Al Orr"), ("Zé Orr", "Zé Orr"), ("Al Ze = Ace", "Al Ze"))
-  bench = "bench: 16 {listing}"
-  expect mistakes_in([bench, `12 {goal: Zé}`], sheets)
+  with_sub = with_away_bench("16 {listing}", sheets)
+  expect mistakes_in([`12 {goal: Zé}`], with_sub)
     == ["7: \"Zé\" could be Marco Silva (Town 9) or {name} (Rovers 16)"]
-  expect report_on([bench, `12 {goal: Zé Silva} {yellow: Zé (Town)} {red: Zé (away)}`], sheets)
-    == report_on([bench, `12 {goal: Marco} {yellow: Marco} {red: 16}`], sheets)
+  expect report_on([`12 {goal: Zé Silva} {yellow: Zé (Town)} {red: Zé (away)}`], with_sub)
+    == report_on([`12 {goal: Marco} {yellow: Marco} {red: 16}`], with_sub)
 }
 
 test "a nickname that's in its own player's name fits just that player" {
-  bench = "bench: 16 Al Orr = Al"
-  expect report_on([bench, "12 \{goal: {each("Al", "Al Orr")}}"], sheets)
-    == report_on([bench, `12 {goal: 16}`], sheets)
+  with_sub = with_away_bench("16 Al Orr = Al", sheets)
+  expect report_on(["12 \{goal: {each("Al", "Al Orr")}}"], with_sub)
+    == report_on([`12 {goal: 16}`], with_sub)
 }
 
 test "a marked nickname of one letter fits unless a period makes it an initial" {
-  bench = "bench: 16 Al Silva = R"
-  expect report_on([bench, `12 {goal: R} {yellow: R Al} {red: R. Silva}`], sheets)
-    == report_on([bench, `12 {goal: 16} {yellow: 16} {red: Rui}`], sheets)
-  expect mistakes_in([bench, `12 {goal: R Silva}`], sheets)
+  with_sub = with_away_bench("16 Al Silva = R", sheets)
+  expect report_on([`12 {goal: R} {yellow: R Al} {red: R. Silva}`], with_sub)
+    == report_on([`12 {goal: 16} {yellow: 16} {red: Rui}`], with_sub)
+  expect mistakes_in([`12 {goal: R Silva}`], with_sub)
     == [`7: "R Silva" could be Rui Silva (Rovers 9) or Al Silva (Rovers 16)`]
 }
 
@@ -232,10 +232,8 @@ test "an unmarked nickname and the name after it are one name" {
 }
 
 test "an unmarked nickname that fits two players is flagged if either was off the field" {
-  expect report_on(
-    ["bench: 16 Al Orr = tank", "10 TANK clears.", "20 Tank Ashby fills the tank."],
-    sheets,
-  ) == """
+  with_sub = with_away_bench("16 Al Orr = tank", sheets)
+  expect report_on(["10 TANK clears.", "20 Tank Ashby fills the tank."], with_sub) == """
     Town v Rovers
 
         10'  0-0  TANK clears.
