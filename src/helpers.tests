@@ -1,5 +1,8 @@
-// Helpers for tests that run commentary through the whole report.
+// The team sheets and the helpers that several files of tests use.
+import random { Rng }
+import ./nicknames
 import ./report
+import ./teams { Name, Player, Side }
 
 // This takes up six lines, so the first entry is on line 7.
 pub const team_sheets = """
@@ -68,3 +71,15 @@ pub fn summary_of(entries: [Str]) -> Text {
   output = report_on(entries)
   "Summary:{output.cut_text("\nSummary:").1 else panic("every report has a summary")}"
 }
+
+pub fn starter(side: Side, number: Int, name: Str, nickname: Str = "") -> Player {
+  Player {
+    side,
+    number,
+    name: Frozen.of(Name(name)),
+    nickname: nicknames.read(nickname),
+    is_starter: true,
+  }
+}
+
+pub fn pick<T: Copy>(edit rng: Rng, choices: [T]) -> T { choices[rng.below(choices.size)] }

@@ -1,4 +1,4 @@
-import ./nicknames
+import ./helpers { starter }
 import ./teams { Side }
 
 fn squad() -> Teams {
@@ -8,10 +8,13 @@ fn squad() -> Teams {
   Teams {
     home: Name("Long Eaton"),
     away: Name("Park Rovers"),
-    players: List.filled_by(full_names.size, at => {
-      Player { side: :home, number: at, name: Frozen.of(Name(full_names[at])), is_starter: true }
-    }),
+    players: List.filled_by(full_names.size, at => starter(:home, at, full_names[at])),
   }
+}
+
+// The squad, and last of all one more player, who is the away team's number 1.
+fn squad_with(full_name: Str, nickname: Str = "") -> Teams {
+  Teams { ..squad(), players: squad().players + [starter(:away, 1, full_name, nickname)] }
 }
 
 // Who each name in the sentence could be.
@@ -107,9 +110,9 @@ test "a player's or a team's name is read whole when it's typed as it's listed" 
       prose = "It's {name.text}'s ball."
       expect (prose, find(prose, Teams { ..squad(), home: name })) == (prose, [])
 
-      player = Player { side: :away, number: 1, name: Frozen.of(name), is_starter: true }
-      teams = Teams { ..squad(), players: squad().players + [player] }
-      expect (prose, find(prose, teams).flat_map(mention => mention.players)) == (prose, [player])
+      teams = squad_with(name.text)
+      expect (prose, find(prose, teams).flat_map(mention => mention.players))
+        == (prose, [starter(:away, 1, name.text)])
     }
   }
 }
@@ -127,9 +130,7 @@ test "shortening a listed name to an initial doesn't change where a letter names
 
 // Each name in the sentence and how many players it fits, once this player has joined the squad.
 fn fits_with(full_name: Str, prose: Str) -> List<(Text, Int)> {
-  player = Player { side: :away, number: 1, name: Frozen.of(Name(full_name)), is_starter: true }
-  find(prose, Teams { ..squad(), players: squad().players + [player] })
-    .map(mention => (mention.text, mention.players.size))
+  find(prose, squad_with(full_name)).map(mention => (mention.text, mention.players.size))
 }
 
 test "no English contraction, or pair of them, changes whom a name fits" {
@@ -143,18 +144,6 @@ test "no English contraction, or pair of them, changes whom a name fits" {
   }
 }
 
-fn squad_with(full_name: Str, nickname: Str) -> Teams {
-  player = Player {
-    side: :away,
-    number: 1,
-    name: Frozen.of(Name(full_name)),
-    nickname: nicknames.read(nickname),
-    is_starter: true,
-  }
-
-  Teams { ..squad(), players: squad().players + [player] }
-}
-
 fn texts_and_numbers(prose: Str, teams: Teams) -> List<(Text, List<(Side, Int)>)> {
   find(prose, teams)
     .map(mention => (mention.text, mention.players.map(player => (player.side, player.number))))
@@ -164,7 +153,7 @@ test "a nickname is found wherever it would be as a first name" {
   nickname = each("Zé", "Sa'd", "CR7", "탱크", "Rui", "Eaton", "Long")
   name = each("Al Silva", "Luuk de Jong", "Kim Min-jae", "Jae O")
   nicknamed = squad_with(name, nickname)
-  renamed = squad_with("{nickname} {name}", "")
+  renamed = squad_with("{nickname} {name}")
   for typed in [
     Text(nickname),
     unicode.upper(nickname),
@@ -231,9 +220,8 @@ test "a listed word is a name unless it's in lower case, in a script that capita
     if not unicode.is_letter(c) or unicode.is_default_ignorable(c) or script == :common { continue }
     is_name = not (scripts_that_capitalize_names.has(script) and unicode.is_lower(c))
     word = "{c}{c}"
-    named = Player { side: :home, number: 1, name: Frozen.of(Name(word)), is_starter: true }
-    nicknamed = Player { ..named, name: Frozen.of(Name("Al")), nickname: nicknames.read(word) }
-    teams = Teams { home: Name("Town"), away: Name("Rovers"), players: [named, nicknamed] }
+    players: List<Player> = [starter(:home, 1, word), starter(:home, 1, "Al", nickname: word)]
+    teams = Teams { home: Name("Town"), away: Name("Rovers"), players }
     found = find("{word} shoots.", teams).flat_map(mention => mention.players)
     expect "{word} fits {found.size}" == "{word} fits {if is_name { 2 } else { 0 }}"
   }

@@ -1,7 +1,7 @@
 // Compares all that's printed for generated matches with a slow, plain model, which calls none of
 // the code.
 import random { Rng }
-import ./helpers { early_full_time, late_half_time, mistakes_in, report_on }
+import ./helpers { early_full_time, late_half_time, mistakes_in, pick, report_on }
 
 // These are in match order.
 table When        | text: Str {
@@ -413,8 +413,6 @@ fn listing(fact: Fact, past: [Fact]) -> (Text, Text) {
     :replaces(_) => (if stands { "Substitutions" } else { "Canceled substitutions" }, "")
   }
 }
-
-fn pick<T: Copy>(edit rng: Rng, choices: [T]) -> T { choices[rng.below(choices.size)] }
 
 fn any_spellings(edit rng: Rng) -> Spellings {
   var spellings: Spellings = Map()

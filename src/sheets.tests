@@ -1,5 +1,5 @@
 import random { Rng }
-import ./helpers { mistakes_in_file }
+import ./helpers { mistakes_in_file, pick }
 import ./report
 
 test "a player's notes aren't printed or flagged, but a team's name keeps its parentheses" {
@@ -172,8 +172,6 @@ const commentary = """
   60 \{change 3 to goal: Marco} \{cancel 9} \{add 30 goal: Novak}
   """
 
-fn pick(edit rng: Rng, choices: [Str]) -> Text { choices[rng.below(choices.size)] }
-
 // Up to three notes, which may hold names, numbers and other notes.
 fn any_notes(edit rng: Rng, depth: Int) -> Text {
   words = [
@@ -190,7 +188,7 @@ fn any_notes(edit rng: Rng, depth: Int) -> Text {
     "\{red: 5}",
   ]
   gaps = ["", " ", "\t", "\u{a0}", "\u{200b}", " \u{200e} "]
-  var notes = pick(edit rng, ["", " ", "  ", "\u{a0}"])
+  var notes = Text(pick(edit rng, ["", " ", "  ", "\u{a0}"]))
   for _ in 0..rng.below(4) {
     inner = if depth > 0 { any_notes(edit rng, depth - 1) } else { "" }
     notes.add("({pick(edit rng, words)}{inner})")

@@ -1,20 +1,17 @@
+import ./helpers { starter }
 import ./report
-
-fn player(side: Side, number: Int, name: Str) -> Player {
-  Player { side, number, name: Frozen.of(Name(name)), is_starter: true }
-}
 
 fn derby() -> Teams {
   Teams {
     home: Name("North United"),
     away: Name("South United"),
     players: [
-      player(:home, 9, "Marco Silva"),
-      player(:home, 7, "Nuno"),
-      player(:home, 4, "Sam Reed"),
-      player(:away, 9, "Rui Silva"),
-      player(:away, 8, "Nuno Costa"),
-      player(:away, 5, "Sam Reed"),
+      starter(:home, 9, "Marco Silva"),
+      starter(:home, 7, "Nuno"),
+      starter(:home, 4, "Sam Reed"),
+      starter(:away, 9, "Rui Silva"),
+      starter(:away, 8, "Nuno Costa"),
+      starter(:away, 5, "Sam Reed"),
     ],
   }
 }
@@ -53,8 +50,8 @@ test "a word that's one side's and in the other team's name rules nobody out" {
     message: `"Silva (Home)" could be Marco Silva (North United 9) or Rui Silva (Home Farm 9)`,
   }
 
-  expect teams.resolve(each("Silva (North)", "Marco (home)")) == player(:home, 9, "Marco Silva")
-  expect teams.resolve(each("Silva (away)", "Silva (Home Farm)")) == player(:away, 9, "Rui Silva")
+  expect teams.resolve(each("Silva (North)", "Marco (home)")) == starter(:home, 9, "Marco Silva")
+  expect teams.resolve(each("Silva (away)", "Silva (Home Farm)")) == starter(:away, 9, "Rui Silva")
 }
 
 test "an invisible character never settles which of two players is meant" {
@@ -66,9 +63,9 @@ test "an invisible character never settles which of two players is meant" {
 
 test "an initial that two players share is refused, however it's typed and they're listed" {
   form = each("_ Silva", "Silva _", "Jo _ Silva", "_ _ Silva")
-  first = player(:home, 9, form.replace("_", each("Marco", "M.", "M")))
-  second = player(:away, 9, form.replace("_", each("Manu", "M.", "M")))
-  other = player(:away, 9, form.replace("_", each("Rui", "R.", "R")))
+  first = starter(:home, 9, form.replace("_", each("Marco", "M.", "M")))
+  second = starter(:away, 9, form.replace("_", each("Manu", "M.", "M")))
+  other = starter(:away, 9, form.replace("_", each("Rui", "R.", "R")))
   for initial in ["M.", "M", "m"] {
     typed = form.replace("_", initial)
     expect Teams { ..derby(), players: [first, second] }.resolve(typed) fails Problem { .. }
@@ -171,9 +168,9 @@ test "a lone letter or a number in parentheses never picks between two players, 
   teams = Teams {
     ..between(TeamWord.all.map(word => word.listed).join(" "), "Rovers"),
     players: [
-      player(:home, 9, "Marco Silva"),
-      player(:home, 1, "Carlos Silva Costa"),
-      player(:away, 9, "Rui Silva"),
+      starter(:home, 9, "Marco Silva"),
+      starter(:home, 1, "Carlos Silva Costa"),
+      starter(:away, 9, "Rui Silva"),
     ],
   }
 
@@ -207,6 +204,6 @@ test "a team of one letter isn't taken for an initial" {
 
 test "a name with parentheses in its middle can be typed as it's listed" {
   name = each("Jo (Benny) Silva", "Jo (B) Silva", "(c) Al Frost")
-  teams = Teams { ..derby(), players: derby().players + [player(:home, 1, name)] }
+  teams = Teams { ..derby(), players: derby().players + [starter(:home, 1, name)] }
   expect meaning("{name}{each("", " (North)")}", teams) == "{name} (North United 1)"
 }
