@@ -1,6 +1,48 @@
 import random { Rng }
 import ./helpers { mistakes_in_file, pick }
+import ./input
 import ./report
+
+test "reads the team sheets, whatever the line endings, spacing and order" {
+  file = "\u{feff}Away: Rovers\r\nBench: 1  Al Day\r\n\r\nhome:\tTown\r\n"
+    + "starting: 1 Bo Fox, 2 Cy Orr,\r\nstarting: 3 Ed Kay\r\nbench:\r\n"
+  teams = input.read(file).teams
+  expect teams.players.map(player => teams.describe(player))
+    == ["Al Day (Rovers 1)", "Bo Fox (Town 1)", "Cy Orr (Town 2)", "Ed Kay (Town 3)"]
+  expect teams.players.map(player => player.is_starter) == [false, true, true, true]
+  expect teams.players.map(player => player.side) == [:away, :home, :home, :home]
+}
+
+test "lists the mistakes in the team sheets" {
+  file = """
+    starting: 1 Al Day
+    home: Town
+    starting: 1 Bo Fox, 1 Cy Orr
+    bench: Ed Kay
+    bench: 12
+    bench: 13 Jo Lee 14 Ty Roe
+    home: City
+    away:
+    """
+  expect mistakes_in_file(file) == [
+    "1: expected \"home:\" or \"away:\" before the players",
+    "3: two home players have the number 1",
+    "4: expected a shirt number and a name, but found \"Ed Kay\"",
+    "5: expected a shirt number and a name, but found \"12\"",
+    "6: expected a shirt number and a name, but found \"13 Jo Lee 14 Ty Roe\"",
+    "7: there's already one home team",
+    "8: the away team has no name",
+  ]
+}
+
+test "both team sheets come before the commentary" {
+  expect mistakes_in_file("")
+    == ["1: expected a team sheet that starts with \"home: TEAM\" before the commentary"]
+  expect mistakes_in_file("home: Town\n1 Kick-off.\naway: Rovers")
+    == ["2: expected a team sheet that starts with \"away: TEAM\" before the commentary"]
+  expect mistakes_in_file("home: Town\naway: Rovers\n1 Kick-off.\nbench: 12 Al Day")
+    == ["4: the team sheets have to come before the commentary"]
+}
 
 test "a player's notes aren't printed or flagged, but a team's name keeps its parentheses" {
   file = """
