@@ -221,3 +221,34 @@ test "an unmarked name or nickname in Georgian is flagged" {
 
       """
 }
+
+test "the longest name wins, whether it's a team's, a player's or one that ends in a letter" {
+  file = """
+    home: Town
+    starting: 4 Tom Ashby, 3 Jae O = Ace
+    bench: 12 Jin Park, 14 Luuk de Jong, 15 A. Lund
+    away: Park Rovers
+    starting: 5 Ed Novak
+    bench: 16 Min O
+    10 A corner, and Park Rovers park the bus.
+    15 Park'll take it, or de Jong.
+    20 Over to Ace O.
+    25 Over to O.
+    """
+  expect report.write(file) == """
+    Town v Park Rovers
+
+        10'  0-0  A corner, and Park Rovers park the bus.
+        15'  0-0  Park'll take it, or de Jong.
+                  ! Jin Park (Town 12) was on the bench.
+                  ! Luuk de Jong (Town 14) was on the bench.
+        20'  0-0  Over to Ace O.
+        25'  0-0  Over to O.
+                  ! "O" fits 2 players, and Min O (Park Rovers 16) was on the bench.
+
+    Summary: Town 0-0 Park Rovers
+
+    Flagged lines: 15', 25'
+
+    """
+}

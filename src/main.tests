@@ -18,6 +18,49 @@ test "reads a file or standard input, and prints the entries in match order" wit
   })
 }
 
+test "reads a file with CR LF, a late entry and two changes to one goal" with scenarios {
+  file = """
+    home: Town
+    starting: 4 Tom Ashby, 7 Ben Okafor
+    bench: 12 Jin Park, 14 Leo Brandt
+    away: Rovers
+    starting: 5 Ed Novak, 9 Rui Silva
+
+    # The first half's last goal reached the desk late.
+    10 \{goal: Okafor} scores.
+    HT It's \{score}.
+    47 \{goal: Silva} scores: \{score}.
+    45+10' \{own goal: Novak} slices it in: \{score}.
+    80 The opener was by \{change 10 to goal: Ashby}.
+    50 The opener was by \{change 10 to own goal: Okafor}.
+
+    """
+  account = """
+    Town v Rovers
+
+        10'  0-1  Ben Okafor scores.
+                  * Changed at 80' from Ben Okafor's goal to Tom Ashby's goal.
+                  * Changed at 50' from Tom Ashby's goal to Ben Okafor's own goal.
+     45+10'  1-1  Ed Novak slices it in: 1-1.
+         HT  1-1  It's 1-1.
+        47'  1-2  Rui Silva scores: 1-2.
+        50'  1-2  The opener was by Ben Okafor.
+        80'  1-2  The opener was by Tom Ashby.
+
+    Summary: Town 1-2 Rovers (half-time 1-1)
+
+    Goals
+        10'  Rovers  Ben Okafor (own goal)
+     45+10'  Town    Ed Novak (own goal)
+        47'  Rovers  Rui Silva
+
+    """
+  with_tool(() => {
+    write_file("match.txt", file.replace("\n", "\r\n"))
+    expect run_command("match.txt") == CommandResult { stdout: account }
+  })
+}
+
 test "lists every mistake, and prints no account" with scenarios {
   with_tool(() => {
     expect run_command("", input: "home: A\naway: B\n1 Fine.\nsoon\u{1b} Goal.\n3\n")

@@ -1,4 +1,4 @@
-import ./helpers { mistakes_in, printed, with_away_bench, with_away_starters }
+import ./helpers { mistakes_in, printed, report_on, with_away_bench, with_away_starters }
 
 test "a mark is printed as the names on the team sheet" {
   expect printed([
@@ -120,4 +120,30 @@ test "which \"for\" divides a substitution is never guessed" {
     `10: "S FOR FOR Lee" could be Sam Day for For Lee or Sam For for For Lee`,
     `11: "Jones" isn't on the team sheets`,
   ]
+}
+
+test "a player called For may come on for another, if the mark can only mean those two" {
+  sheets = """
+    home: Town
+    starting: 4 Tom Ashby, 18 For Lee
+    bench: 16 Sam For, 17 Sam Day = S, 19 Al For
+    away: Rovers
+    starting: 5 Ed Novak
+    """
+  entries = [`60 It's {SUB: AL FOR FOR LEE}.`, `70 And {sub: Sam For for Ashby}.`]
+  expect report_on(entries, sheets) == """
+    Town v Rovers
+
+        60'  0-0  It's Al For for For Lee.
+        70'  0-0  And Sam For for Tom Ashby.
+
+    Summary: Town 0-0 Rovers (half-time 0-0)
+
+    Substitutions
+        60'  Town    Al For for For Lee
+        70'  Town    Sam For for Tom Ashby
+
+    """
+  expect mistakes_in([`60 It's {sub: S FOR FOR Lee}.`], sheets)
+    == [`6: "S FOR FOR Lee" could be Sam Day for For Lee or Sam For for For Lee`]
 }

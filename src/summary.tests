@@ -1,4 +1,4 @@
-import ./helpers { report_on, summary_of }
+import ./helpers { plain_sheets, report_on, summary_of }
 
 test "the summary lists the events as they stand after the corrections" {
   expect summary_of([
@@ -112,6 +112,57 @@ test "a repeated red card keeps its number, and has a row once it or a yellow is
     Canceled cards
         40'  Town         Tom Ashby (yellow)
         50'  Park Rovers  Ed Novak (red)
+
+    """
+}
+
+test "the flags and the summary agree on repeated cards, and on cards for players off the field" {
+  entries = [
+    `10 {red: Novak} is off.`,
+    `10 Yes, {red: Novak}.`,
+    `20 {yellow: Brandt} is booked.`,
+    `25 {yellow: Brandt} again, so {red: Brandt} goes.`,
+    `30 {red: Silva} is off.`,
+    `30 Also {yellow: Silva}, and {red: Silva}.`,
+    `60 It's {sub: Park for Ashby}.`,
+    `70 {red: Ashby} argues.`,
+    `80 {yellow: Ashby} goes on arguing.`,
+  ]
+  expect report_on(entries, plain_sheets) == """
+    Town v Rovers
+
+        10'  0-0  Ed Novak is off.
+        10'  0-0  Yes, Ed Novak.
+                  ! Ed Novak (Rovers 5) had been sent off at 10'.
+        20'  0-0  Leo Brandt is booked.
+                  ! Leo Brandt (Town 14) was on the bench.
+        25'  0-0  Leo Brandt again, so Leo Brandt goes.
+                  ! Leo Brandt (Town 14) was on the bench.
+        30'  0-0  Rui Silva is off.
+        30'  0-0  Also Rui Silva, and Rui Silva.
+                  ! Rui Silva (Rovers 9) had been sent off at 30'.
+        60'  0-0  It's Jin Park for Tom Ashby.
+        70'  0-0  Tom Ashby argues.
+                  ! Tom Ashby (Town 4) had been substituted at 60'.
+        80'  0-0  Tom Ashby goes on arguing.
+                  ! Tom Ashby (Town 4) had been sent off at 70'.
+
+    Summary: Town 0-0 Rovers (half-time 0-0)
+
+    Cards
+        10'  Rovers  Ed Novak (red)
+        10'  Rovers  Ed Novak (red)
+        20'  Town    Leo Brandt (yellow)
+        25'  Town    Leo Brandt (second yellow, sent off)
+        30'  Rovers  Rui Silva (red)
+        30'  Rovers  Rui Silva (yellow)
+        70'  Town    Tom Ashby (red)
+        80'  Town    Tom Ashby (yellow)
+
+    Substitutions
+        60'  Town    Jin Park for Tom Ashby
+
+    Flagged lines: 10', 20', 25', 30', 70', 80'
 
     """
 }

@@ -1,4 +1,4 @@
-import ./helpers { starter }
+import ./helpers { mistakes_in_file, starter }
 import ./report
 
 fn derby() -> Teams {
@@ -206,4 +206,47 @@ test "a name with parentheses in its middle can be typed as it's listed" {
   name = each("Jo (Benny) Silva", "Jo (B) Silva", "(c) Al Frost")
   teams = Teams { ..derby(), players: derby().players + [starter(:home, 1, name)] }
   expect meaning("{name}{each("", " (North)")}", teams) == "{name} (North United 1)"
+}
+
+test "parentheses may be in notes, inside a name, and unopened in a team's name" {
+  file = """
+    home: Town
+    starting: 4 Tom Ashby (fee = 5) = Tank (on loan from City (W)), 7 Jo (B) Silva
+    away: Rovers W)
+    starting: 9 Rui Silva
+    10 \{goal: Jo (B) Silva} scores.
+    20 \{goal: Jo (B) Silva (Town)} again.
+    30 \{goal: Silva (Rovers W))} replies.
+    40 \{yellow: Tank} is booked.
+    """
+  expect report.write(file) == """
+    Town v Rovers W)
+
+        10'  1-0  Jo (B) Silva scores.
+        20'  2-0  Jo (B) Silva again.
+        30'  2-1  Rui Silva replies.
+        40'  2-1  Tom Ashby is booked.
+
+    Summary: Town 2-1 Rovers W)
+
+    Goals
+        10'  Town       Jo (B) Silva
+        20'  Town       Jo (B) Silva
+        30'  Rovers W)  Rui Silva
+
+    Cards
+        40'  Town       Tom Ashby (yellow)
+
+    """
+}
+
+test "a captain's note in a mark isn't the initial of a teammate" {
+  file = """
+    home: Town
+    starting: 9 Marco Silva (c), 3 Carlos Silva Costa
+    away: Rovers
+    starting: 9 Rui Silva
+    10 \{goal: Silva (c) (Town)} scores.
+    """
+  expect mistakes_in_file(file) == [`5: neither team is called "c"`]
 }
