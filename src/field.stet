@@ -79,13 +79,23 @@ pub fn Status.after(self, role: Role, time: MatchTime) -> Status {
 
   presence: Presence = match (@presence, role) {
     (:sent_off(_), _) => @presence
-    (_, :is_shown(card)) if card == :red or @is_booked => :sent_off(time)
+    (_, :is_shown(card)) if card == :red or @is_second_yellow(card) => :sent_off(time)
     (_, :comes_on) => :on_field
     (:on_field, :goes_off) => :substituted(time)
     else => @presence
   }
 
   Status { presence, is_booked: @is_booked or role == :is_shown(:yellow) }
+}
+
+// Whether this card is the yellow one that sends the player off.
+pub fn Status.is_second_yellow(self, card: Card) -> Bool {
+  card == :yellow and @is_booked and @presence is not :sent_off(_)
+}
+
+// Reporters often mark both a second yellow card and the red one that follows it.
+pub fn Status.is_same_dismissal(self, card: Card, time: MatchTime) -> Bool {
+  card == :red and @is_booked and @presence == :sent_off(time)
 }
 
 // Whether a player with this status is in the wrong place to have this role.
@@ -100,12 +110,10 @@ pub fn Status.is_out_of_place(self, role: Role, time: MatchTime) -> Bool {
     result != (role == :is_shown(:red) and @is_booked and @presence == :sent_off(time))
   }
 
-  match (role, @presence) {
-    (:comes_on, presence) => presence != :on_bench
-
-    // Reporters often mark both a second yellow card and the red one that follows it.
-    (:is_shown(:red), :sent_off(when)) => not (when == time and @is_booked)
-    (_, presence) => presence != :on_field
+  match role {
+    :comes_on => @presence != :on_bench
+    :is_shown(card) if @is_same_dismissal(card, time) => false
+    else => @presence != :on_field
   }
 }
 
@@ -211,5 +219,6 @@ pub fn Field.apply(edit self, player: Player, role: Role, time: MatchTime) {
     other == player or @recorded(other) == (old self).recorded(other)
   }
 
-  @statuses[player] = @status(player).after(role, time)
+  edit status = @statuses.get(player) else panic("every player is from the team sheets")
+  status = status.after(role, time)
 }

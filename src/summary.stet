@@ -2,7 +2,7 @@
 import unicode
 import ./account { Account }
 import ./events { Card, Credit, Event }
-import ./field { Status, status_after }
+import ./field { Field, Status, status_after }
 import ./flags
 import ./lines { Line, Part }
 import ./match_time { MatchTime }
@@ -18,14 +18,12 @@ data Sections {
   canceled_cards: List<Row> = [],
   substitutions: List<Row> = [],
   canceled_substitutions: List<Row> = [],
-  booked: Set<Player> = Set(),
-  sent_off_at: Map<Player, MatchTime> = Map(),
 }
 
 // `flagged` has the time of each line that has a flag.
 pub fn write(account: Account, teams: Teams, flagged: [MatchTime]) -> List<Text> {
   var rows: List<Text> = [result_line(account, teams)]
-  sections = sort_into_sections(account)
+  sections = sort_into_sections(account, teams)
   rows += section("Goals", sections.goals, teams)
   rows += section("Canceled goals", sections.canceled_goals, teams)
   rows += section("Cards", sections.cards, teams)
@@ -115,12 +113,6 @@ pub proof fn second_dismissal_is_flagged(line: Line, at: Size, above: [Line], te
   prove field.roles_on(line)[..before.size] == before
 }
 
-spec fn Sections.agrees_with(self, player: Player, status: Status) -> Bool {
-  @booked.has(player) == status.is_booked
-    and @sent_off_at.get(player)
-      == if status.presence is :sent_off(time) { some(time) } else { none }
-}
-
 spec fn Sections.listed(self, wanted: Section) -> [(MatchTime, Side)] {
   rows = match wanted {
     :goals => @goals
@@ -136,7 +128,7 @@ spec fn Sections.listed(self, wanted: Section) -> [(MatchTime, Side)] {
 
 spec fn Sections.goals_for(self, side: Side) -> Int { @goals.count(row => row.side == side) }
 
-fn sort_into_sections(account: Account) -> Sections {
+fn sort_into_sections(account: Account, teams: Teams) -> Sections {
   // Each event but a repeated dismissal has one row, in the commentary's order, with its time and
   // its team.
   claim every kind: Section { result.listed(kind) == rows_for_lines(account.lines, kind) }
@@ -146,22 +138,22 @@ fn sort_into_sections(account: Account) -> Sections {
     result.goals_for(side) == scoring.goals_for(account.lines, side)
   }
 
-  var sections = Sections {}
+  var sections = Sections {}, state = Field.at_kickoff(teams.players)
   for at, line in account.lines {
     invariant every kind: Section {
       sections.listed(kind) == rows_for_lines(account.lines[..at], kind)
     }
 
-    sections.add_line(line, proof_only(account.lines[..at]))
+    sections.add_line(line, edit state, proof_only(account.lines[..at]))
   }
 
   sections
 }
 
-fn Sections.add_line(edit self, line: Line, above: ProofOnly<[Line]>) {
-  proved require every player: Player { @agrees_with(player, status_after(player, above)) }
+fn Sections.add_line(edit self, line: Line, edit state: Field, above: ProofOnly<[Line]>) {
+  proved require every player: Player { state.recorded(player) == status_after(player, above) }
   claim every player: Player {
-    @agrees_with(player, status_at(player, line.parts, line.time, above))
+    state.recorded(player) == status_at(player, line.parts, line.time, above)
   }
 
   claim every kind: Section {
@@ -179,7 +171,7 @@ fn Sections.add_line(edit self, line: Line, above: ProofOnly<[Line]>) {
     }
 
     invariant every player: Player {
-      @agrees_with(player, status_at(player, line.parts[..at], line.time, above))
+      state.recorded(player) == status_at(player, line.parts[..at], line.time, above)
     }
 
     invariant every side: Side {
@@ -190,11 +182,20 @@ fn Sections.add_line(edit self, line: Line, above: ProofOnly<[Line]>) {
     stands = event.canceled_at is none
     match event.action {
       :goal(credit) => @add_goal(line.time, credit, stands)
-      :card(card, player) if stands => @add_card(line.time, card, player)
+      :card(card, player) if stands => {
+        @add_card(line.time, card, player, state.status(player))
+        state.apply(player, :is_shown(card), line.time)
+      }
       :card(card, player) => @canceled_cards.push(card_row(line.time, player, card.name))
-      :substitution(on, _) => {
+      :substitution(on, off) => {
         row = Row { time: line.time, side: on.side, text: event.action.player_names() }
-        if stands { @substitutions.push(row) } else { @canceled_substitutions.push(row) }
+        if stands {
+          @substitutions.push(row)
+          state.apply(on, :comes_on, line.time)
+          state.apply(off, :goes_off, line.time)
+        } else {
+          @canceled_substitutions.push(row)
+        }
       }
     }
   }
@@ -207,15 +208,10 @@ fn Sections.add_goal(edit self, time: MatchTime, credit: Credit, stands: Bool) {
   if stands { @goals.push(row) } else { @canceled_goals.push(row) }
 }
 
-fn Sections.add_card(edit self, time: MatchTime, card: Card, player: Player) {
-  sent_off_at = @sent_off_at.get(player)
-
-  // Reporters often mark both a second yellow card and the red one that follows it.
-  if card == :red and sent_off_at == time and @booked.has(player) { return }
-
-  is_second_yellow = card == :yellow and not @booked.add(player) and sent_off_at is none
-  if is_second_yellow or (card == :red and sent_off_at is none) { @sent_off_at[player] = time }
-  kind = if is_second_yellow { "second yellow, sent off" } else { card.name }
+// `before` is the player's status as the card is shown.
+fn Sections.add_card(edit self, time: MatchTime, card: Card, player: Player, before: Status) {
+  if before.is_same_dismissal(card, time) { return }
+  kind = if before.is_second_yellow(card) { "second yellow, sent off" } else { card.name }
   @cards.push(card_row(time, player, kind))
 }
 
