@@ -4,7 +4,7 @@ part proofs/corrections
 import ./events { Action, Change, Event, Kind, Series }
 import ./input { Entry }
 import ./lines { Line, Part }
-import ./marks { Correction, Reference }
+import ./marks { Correction, EventReference }
 import ./match_time { MatchTime }
 import ./mistakes { Mistake, Problem, refuse_any }
 import ./outlines { Outline, Shape }
@@ -176,7 +176,7 @@ fn Draft.add_words(edit self, line: Size, words: Str, players: [Player]) {
 }
 
 // Returns what was canceled.
-fn Draft.cancel(edit self, kind: Kind, reference: Reference, now: MatchTime) -> Action {
+fn Draft.cancel(edit self, kind: Kind, reference: EventReference, now: MatchTime) -> Action {
   proved require @is_indexed()
   claim is_outcome(old self, self, :cancel(kind, reference), now, succeeds)
   claim kind == :goal or have_same_scores(old @lines, @lines)
@@ -191,7 +191,7 @@ fn Draft.cancel(edit self, kind: Kind, reference: Reference, now: MatchTime) -> 
 }
 
 // Returns what the event was before.
-fn Draft.change(edit self, reference: Reference, action: Action, now: MatchTime) -> Action {
+fn Draft.change(edit self, reference: EventReference, action: Action, now: MatchTime) -> Action {
   proved require @is_indexed()
   claim is_outcome(old self, self, :change(reference, action), now, succeeds)
   claim action is :goal(_) or have_same_scores(old @lines, @lines)
@@ -207,7 +207,7 @@ fn Draft.change(edit self, reference: Reference, action: Action, now: MatchTime)
   former
 }
 
-fn Draft.standing_event(self, kind: Kind, reference: Reference) -> Place {
+fn Draft.standing_event(self, kind: Kind, reference: EventReference) -> Place {
   spec wanted = Series { kind, time: reference.time }
 
   proved require @is_indexed()
@@ -237,7 +237,7 @@ fn Draft.event_at(self, place: Place) -> edit Event {
 }
 
 // Picks one of the events of this kind that were reported at the reference's time.
-fn Draft.choose(self, places: [Place], kind: Kind, reference: Reference) -> Place {
+fn Draft.choose(self, places: [Place], kind: Kind, reference: EventReference) -> Place {
   claim match reference.number {
     some(number) => if number <= places.size {
       succeeds and result == places[number - 1]

@@ -8,12 +8,13 @@ import ./teams { Teams }
 pub type Piece = part(Part) | correction(Correction)
 
 pub type Correction =
-  | cancel(Kind, Reference)
-  | change(Reference, Action)  // This names an event of the action's kind, so no kind ever changes.
+  | cancel(Kind, EventReference)
+  // This names an event of the action's kind, so no kind ever changes.
+  | change(EventReference, Action)
   | add(MatchTime, Action)
 
 // The number picks one event of a series.
-pub data Reference { time: MatchTime, number: EventNumber? }
+pub data EventReference { time: MatchTime, number: EventNumber? }
 pub type EventNumber = Int where it >= 1
 
 // The events that are being corrected.
@@ -102,7 +103,7 @@ fn read_mark(mark: Str, teams: Teams, now: MatchTime) -> Piece? {
     (["cancel", "sub", which], none) => read_cancel(:substitution, which, now)
     (["change", which, "to", ..], some(who)) => {
       action = try read_action(keywords[3..], who, teams)
-      :correction(:change(read_reference(action.kind(), which, now), action))
+      :correction(:change(read_event_reference(action.kind(), which, now), action))
     }
     (["add", time_text, ..], some(who)) => {
       action = try read_action(keywords[2..], who, teams)
@@ -117,7 +118,7 @@ fn read_mark(mark: Str, teams: Teams, now: MatchTime) -> Piece? {
 }
 
 fn read_cancel(kind: Kind, which: Str, now: MatchTime) -> Piece {
-  :correction(:cancel(kind, read_reference(kind, which, now)))
+  :correction(:cancel(kind, read_event_reference(kind, which, now)))
 }
 
 fn read_action(keywords: [Str], who: Str, teams: Teams) -> Action? {
@@ -184,11 +185,13 @@ fn substitution_at(who: Str, cut: Int, teams: Teams) -> Action {
   :substitution(on, off)
 }
 
-fn read_reference(kind: Kind, text: Str, now: MatchTime) -> Reference {
+fn read_event_reference(kind: Kind, text: Str, now: MatchTime) -> EventReference {
   (time_text, number_text) = text.cut('#')
   time = read_past_time(time_text, now)
-  some(digits) = number_text else return Reference { time, number: none }
-  if digits.parse_digits(10) is some(number) and number >= 1 { return Reference { time, number } }
+  some(digits) = number_text else return EventReference { time, number: none }
+  if digits.parse_digits(10) is some(number) and number >= 1 {
+    return EventReference { time, number }
+  }
 
   fail Problem { message: "expected a {kind.name} such as 12 or 12#2, but found \"{text}\"" }
 }

@@ -3,7 +3,7 @@
 import ./events { Action, Kind, Series }
 import ./input { Entry }
 import ./lines { Line, Part }
-import ./marks { Correction, Piece, Reference }
+import ./marks { Correction, Piece, EventReference }
 import ./match_time { MatchTime }
 
 // What has been decided about an event.
@@ -34,7 +34,7 @@ pub spec fn events_of(lines: [Line], series: Series) -> [Ruling] {
 }
 
 // The index of the event that a reference names, among those of its series, if it still stands.
-pub spec fn named(rulings: [Ruling], reference: Reference) -> Int? {
+pub spec fn named(rulings: [Ruling], reference: EventReference) -> Int? {
   if reference.number is none and rulings.size != 1 { return none }
   at = (reference.number else 1) - 1
   if at < rulings.size and rulings[at].canceled_at is none { at } else { none }

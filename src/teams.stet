@@ -35,12 +35,12 @@ pub fn Teams.describe(self, player: Player) -> Text {
 }
 
 // How a mark refers to a player, and the sides that the player may be on.
-data Reference { label: Label, sides: List<Side> }
+data PlayerReference { label: Label, sides: List<Side> }
 
 // A nickname is looked for in the words as they were typed, where a bare letter isn't an initial.
 type Label = number(Int) | name(marked: List<Word>, typed: List<Word>)
 
-spec fn Reference.could_mean(self, player: Player) -> Bool {
+spec fn PlayerReference.could_mean(self, player: Player) -> Bool {
   @sides.has(player.side)
     and (@label == :number(player.number)
       or (@label is :name(marked, _) and names.could_mean(marked, player.name.words))
@@ -49,7 +49,7 @@ spec fn Reference.could_mean(self, player: Player) -> Bool {
         and nickname.could_mean(typed, player.name.words)))
 }
 
-fn Reference.fits(self, player: Player) -> Bool {
+fn PlayerReference.fits(self, player: Player) -> Bool {
   claim result == @could_mean(player)
 
   @sides.has(player.side) and match @label {
@@ -63,7 +63,7 @@ fn Reference.fits(self, player: Player) -> Bool {
 
 // `typed` is a name, a nickname or a shirt number, and may end with a team, as in "Silva (Rovers)".
 pub fn Teams.resolve(self, typed: Str) -> Player {
-  claim if @read_reference(typed) returns reference {
+  claim if @read_player_reference(typed) returns reference {
     succeeds == (@players.count(player => reference.could_mean(player)) == 1)
       and if succeeds { @players.has(result) and reference.could_mean(result) }
   } else {
@@ -89,7 +89,7 @@ pub fn Teams.resolve(self, typed: Str) -> Player {
     }
   }
 
-  reference = @read_reference(typed)
+  reference = @read_player_reference(typed)
   the_only_fit(reference, @players) else {
     fitting = @players.filter(player => reference.fits(player)).map(player => @describe(player))
     fail Problem {
@@ -103,7 +103,7 @@ pub fn Teams.resolve(self, typed: Str) -> Player {
 }
 
 pub fn Teams.fits_anyone(self, typed: Str) -> Bool {
-  reference = @read_reference(typed) catch Problem(_) { return false }
+  reference = @read_player_reference(typed) catch Problem(_) { return false }
   @players.any(player => reference.fits(player))
 }
 
@@ -123,14 +123,14 @@ pub spec fn have_own_numbers(players: [Player]) -> Bool {
 pub proof fn number_and_team_mean_the_same(teams: Teams, typed: Str, numbered: Str) {
   require have_own_numbers(teams.players)
   claim if teams.resolve(typed) returns player
-      and teams.read_reference(numbered) returns reference
+      and teams.read_player_reference(numbered) returns reference
       and reference.label == :number(player.number)
       and reference.sides == [player.side] {
     teams.resolve(numbered) returns same and same == player
   }
 }
 
-fn the_only_fit(reference: Reference, players: [Player]) -> Player? {
+fn the_only_fit(reference: PlayerReference, players: [Player]) -> Player? {
   claim (result is not none) == (players.count(player => reference.fits(player)) == 1)
   claim if result is some(chosen) { players.has(chosen) and reference.fits(chosen) }
 
@@ -143,14 +143,14 @@ fn the_only_fit(reference: Reference, players: [Player]) -> Player? {
   only
 }
 
-fn Teams.read_reference(self, typed: Str) -> Reference {
+fn Teams.read_player_reference(self, typed: Str) -> PlayerReference {
   (label, team) = cut_team(typed)
   sides: List<Side> = match team {
     some(text) => @sides_called(names.as_it_looks(text).trim())
     none => [:home, :away]
   }
 
-  reference = Reference { label: read_label(label), sides }
+  reference = PlayerReference { label: read_label(label), sides }
   if label.has('(') { @refuse_deciding_letters(label, reference) }
   reference
 }
@@ -164,7 +164,7 @@ fn cut_team(typed: Str) -> (Str, Str?) {
 
 // A name may be listed with parentheses in its middle, so a label may have them too. But the c of
 // "Silva (c) (Town)" mustn't be the initial that picks Silva Costa over the captain.
-fn Teams.refuse_deciding_letters(self, label: Str, reference: Reference) {
+fn Teams.refuse_deciding_letters(self, label: Str, reference: PlayerReference) {
   chosen = the_only_fit(reference, @players) else return
   pieces = label.split('(').list()
   var rest = Text(pieces[0]), letters = List<Str>()
@@ -175,7 +175,10 @@ fn Teams.refuse_deciding_letters(self, label: Str, reference: Reference) {
     rest.add("({if is_lone { piece[inside.size..] } else { piece }}")
   }
 
-  if the_only_fit(Reference { ..reference, label: read_label(rest) }, @players) == chosen { return }
+  if the_only_fit(PlayerReference { ..reference, label: read_label(rest) }, @players) == chosen {
+    return
+  }
+
   for letter in letters { _ = @sides_called(letter) }
   fail Problem { message: "a team has to come last, but \"{label}\" has one inside it" }
 }

@@ -296,7 +296,7 @@ proof fn event_was_edited(
   after: Draft,
   place: Place,
   kind: Kind,
-  reference: Reference,
+  reference: EventReference,
 ) {
   spec edited = Series { kind, time: reference.time }
   spec index = (reference.number else 1) - 1
