@@ -51,22 +51,6 @@ pub fn as_it_looks(text: Str) -> Text {
   plain
 }
 
-// Returns none unless the text ends with parentheses. Those may have others inside, as
-// "(on loan from Town (W))" does.
-pub fn last_parentheses_start(text: Str) -> Int? {
-  (visible, _) = unicode.split_suffix_where(text, c => c == ' ' or unicode.is_default_ignorable(c))
-  if not visible.ends_with(")") { return none }
-
-  var depth = 0
-  for at, byte in reverse visible.bytes {
-    if byte == ')' { depth += 1 }
-    if byte == '(' { depth -= 1 }
-    if depth == 0 { return at }
-  }
-
-  none
-}
-
 pub fn is_word_char(c: Char) -> Bool {
   unicode.is_letter(c)
     or unicode.is_digit(c)

@@ -1,7 +1,7 @@
 // Reads the team sheets at the top of a match file.
 import ./mistakes { Problem }
-import ./names
 import ./nicknames { Nickname }
+import ./parentheses
 import ./teams { Name, Player, Side, Teams, have_own_numbers }
 
 pub type Heading = home | away | starting | bench
@@ -70,10 +70,10 @@ fn Sheets.add_players(edit self, list: Str, is_starter: Bool) {
 }
 
 fn read_player(item: Str, side: Side, is_starter: Bool) -> Player {
-  (listed, after_equals) = cut_at_equals(item)
+  (listed, after_equals) = parentheses.cut_at_equals(item)
 
   // The list was split at its commas, so one inside a note leaves the note open.
-  if not parentheses_pair_up(item) {
+  if not parentheses.pair_up(item) {
     part = if after_equals is none { "a note" } else { "a nickname or a note" }
     fail Problem {
       message: "the parentheses in \"{item}\" don't pair up, and {part} can't have a comma",
@@ -90,41 +90,14 @@ fn read_player(item: Str, side: Side, is_starter: Bool) -> Player {
   fail Problem { message: "expected a shirt number and a name, but found \"{item}\"" }
 }
 
-// Cuts at the first "=" outside parentheses, since a note may have one of its own.
-fn cut_at_equals(item: Str) -> (Str, Str?) {
-  var depth = 0
-  for at, byte in item.bytes {
-    if byte == '(' { depth += 1 }
-    if byte == ')' { depth -= 1 }
-    if byte == '=' and depth == 0 { return (item[..at].trim_end(), item[at + 1..]) }
-  }
-
-  (item, none)
-}
-
 fn read_nickname(text: Str, item: Str) -> Nickname {
   nicknames.read(without_notes(text)) else fail Problem {
     message: "the nickname in \"{item}\" has to be one word that begins with a letter",
   }
 }
 
-fn parentheses_pair_up(text: Str) -> Bool {
-  var depth = 0
-  for byte in text.bytes {
-    if byte == '(' { depth += 1 }
-    if byte == ')' { depth -= 1 }
-    if depth < 0 { return false }
-  }
-
-  depth == 0
-}
-
-// Leaves out the notes in parentheses at the end, as in "Alan Frost (GK) (c)".
-fn without_notes(listed: Str) -> Str {
-  var name = listed
-  while names.last_parentheses_start(name) is some(start) { name = name[..start].trim_end() }
-  name
-}
+// A player's notes are in parentheses at the end of their name or their nickname.
+fn without_notes(listed: Str) -> Str { parentheses.without_trailing(listed) }
 
 // A number inside a name means that a comma was left out, and two players would be read as one.
 fn is_one_name(name: Name) -> Bool {

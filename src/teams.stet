@@ -2,6 +2,7 @@
 import ./mistakes { Problem }
 import ./names { Word }
 import ./nicknames { Nickname }
+import ./parentheses
 
 pub table Side | opponent: Side {
   home         | :away
@@ -144,7 +145,7 @@ fn the_only_fit(reference: PlayerReference, players: [Player]) -> Player? {
 }
 
 fn Teams.read_player_reference(self, typed: Str) -> PlayerReference {
-  (label, team) = cut_team(typed)
+  (label, team) = parentheses.cut_last(typed)
   sides: List<Side> = match team {
     some(text) => @sides_called(names.as_it_looks(text).trim())
     none => [:home, :away]
@@ -153,13 +154,6 @@ fn Teams.read_player_reference(self, typed: Str) -> PlayerReference {
   reference = PlayerReference { label: read_label(label), sides }
   if label.has('(') { @refuse_deciding_letters(label, reference) }
   reference
-}
-
-// Cuts off the parentheses at the end, which may have others inside, as in "Silva (Town (W))".
-fn cut_team(typed: Str) -> (Str, Str?) {
-  opened = typed.strip_suffix(")") else return (typed, none)
-  start = names.last_parentheses_start(typed) else opened.find_last('(') else return (typed, none)
-  (opened[..start].trim(), opened[start + 1..])
 }
 
 // A name may be listed with parentheses in its middle, so a label may have them too. But the c of
