@@ -30,6 +30,24 @@ pub fn cut_last(text: Str) -> (Str, Str?) {
   (opened[..at].trim(), opened[at + 1..])
 }
 
+// Text with no parentheses in it, and whether a "(" comes right before it.
+pub data Stretch { text: Str, follows_opening: Bool }
+
+const either_parenthesis = ascii_set("()")
+
+// Splits the text at every parenthesis, whether or not they pair up.
+pub fn stretches(text: Str) -> List<Stretch> {
+  var found = List<Stretch>(), rest = text, follows_opening = false
+  while rest.bytes.find_in(either_parenthesis) is some(at) {
+    found.push(Stretch { text: rest[..at], follows_opening })
+    follows_opening = rest[at] == '('
+    rest = rest[at + 1..]
+  }
+
+  found.push(Stretch { text: rest, follows_opening })
+  found
+}
+
 // The "(" that matches a ")" which is the last thing visible in the text.
 fn last_opening(text: Str) -> Int? {
   (visible, _) = unicode.split_suffix_where(text, c => c == ' ' or unicode.is_default_ignorable(c))

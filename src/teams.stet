@@ -1,4 +1,5 @@
 // The two team sheets, and which player a name means.
+import ./labels { Label }
 import ./mistakes { Problem }
 import ./names { Word }
 import ./nicknames { Nickname }
@@ -37,9 +38,6 @@ pub fn Teams.describe(self, player: Player) -> Text {
 
 // How a mark refers to a player, and the sides that the player may be on.
 data PlayerReference { label: Label, sides: List<Side> }
-
-// A nickname is looked for in the words as they were typed, where a bare letter isn't an initial.
-type Label = number(Int) | name(marked: List<Word>, typed: List<Word>)
 
 spec fn PlayerReference.could_mean(self, player: Player) -> Bool {
   @sides.has(player.side)
@@ -146,69 +144,55 @@ fn the_only_fit(reference: PlayerReference, players: [Player]) -> Player? {
 
 fn Teams.read_player_reference(self, typed: Str) -> PlayerReference {
   (label, team) = parentheses.cut_last(typed)
-  sides: List<Side> = match team {
-    some(text) => @sides_called(names.as_it_looks(text).trim())
-    none => [:home, :away]
+  sides: List<Side> = if team is some(text) { @read_team(text) } else { [:home, :away] }
+  reference = PlayerReference { label: labels.read(label), sides }
+  if label.has('(') and @depends_on_lone_letters(label, reference) {
+    fail @lone_letter_problem(label)
   }
 
-  reference = PlayerReference { label: read_label(label), sides }
-  if label.has('(') { @refuse_deciding_letters(label, reference) }
   reference
 }
 
 // A name may be listed with parentheses in its middle, so a label may have them too. But the c of
 // "Silva (c) (Town)" mustn't be the initial that picks Silva Costa over the captain.
-fn Teams.refuse_deciding_letters(self, label: Str, reference: PlayerReference) {
-  chosen = the_only_fit(reference, @players) else return
-  pieces = label.split('(').list()
-  var rest = Text(pieces[0]), letters = List<Str>()
-  for piece in pieces[1..] {
-    inside = piece.cut(')').0
-    is_lone = not inside.is_blank() and not names.has_long_word(inside)
-    if is_lone { letters.push(inside) }
-    rest.add("({if is_lone { piece[inside.size..] } else { piece }}")
-  }
-
-  if the_only_fit(PlayerReference { ..reference, label: read_label(rest) }, @players) == chosen {
-    return
-  }
-
-  for letter in letters { _ = @sides_called(letter) }
-  fail Problem { message: "a team has to come last, but \"{label}\" has one inside it" }
+fn Teams.depends_on_lone_letters(self, label: Str, reference: PlayerReference) -> Bool {
+  chosen = the_only_fit(reference, @players) else return false
+  without_letters = PlayerReference { ..reference, label: labels.read_without_lone_letters(label) }
+  the_only_fit(without_letters, @players) != chosen
 }
 
-fn read_label(text: Str) -> Label {
-  if text.parse_digits(10) is some(number) {
-    :number(number)
-  } else {
-    typed = names.words(text)
-    :name(names.as_marked(typed), typed)
+// The reporter may have meant the letters as a team.
+fn Teams.lone_letter_problem(self, label: Str) -> Problem {
+  match labels.lone_letters(label).first_where(letter => @sides_called(letter).is_empty()) {
+    some(letter) => unknown_team(letter)
+    none => Problem { message: "a team has to come last, but \"{label}\" has one inside it" }
   }
 }
+
+fn Teams.read_team(self, typed: Str) -> List<Side> {
+  team = names.as_it_looks(typed).trim()
+  sides = @sides_called(team)
+  if sides.is_empty() { fail unknown_team(team) }
+  sides
+}
+
+fn unknown_team(team: Str) -> Problem { Problem { message: "neither team is called \"{team}\"" } }
 
 // A word such as "United" may fit both teams, and then rules nobody out. So does "home", if the
 // visitors are Home Farm.
 fn Teams.sides_called(self, team: Str) -> List<Side> {
-  claim if succeeds {
-    every side: Side {
-      name = if side == :home { @home } else { @away }
-      result.has(side)
-        == (team.equals_no_case_ascii(side.name)
-          or names.is_whole_name(team, name.text)
-          or (names.has_long_word(team) and names.could_mean(names.words(team), name.words)))
-    }
+  claim every side: Side {
+    name = if side == :home { @home } else { @away }
+    result.has(side)
+      == (team.equals_no_case_ascii(side.name)
+        or names.is_whole_name(team, name.text)
+        or (names.has_long_word(team) and names.could_mean(names.words(team), name.words)))
   }
 
   words = names.words(team)
-  sides = Side.all.filter(side => {
+  Side.all.filter(side => {
     team.equals_no_case_ascii(side.name)
       or (names.fits(words, @name_of(side).words) and names.has_long_word(team))
       or names.is_whole_name(team, @name_of(side).text)
   })
-
-  if sides.is_empty() {
-    fail Problem { message: "neither team is called \"{team}\"" }
-  }
-
-  sides
 }
