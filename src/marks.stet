@@ -134,28 +134,38 @@ fn read_action(keywords: [Str], who: Str, teams: Teams) -> Action? {
 
 const separator = " for "
 
-// A player or a team may be called For, so there can be several places to cut. The first that's in
-// lower case is preferred, which is how a reporter can say which is meant.
 fn read_substitution(who: Str, teams: Teams) -> Action {
   cuts = find_separators(who)
-  in_lower_case = who.find_bytes(separator)
-  preferred = in_lower_case
-    else cuts.first()
-    else fail Problem { message: "a substitution is written \{sub: PLAYER ON for PLAYER OFF}" }
-  if cuts.size == 1 or (in_lower_case is some(cut) and is_between_names(who, cut, teams)) {
-    return substitution_at(who, preferred, teams)
+  if cuts.is_empty() {
+    fail Problem { message: "a substitution is written \{sub: PLAYER ON for PLAYER OFF}" }
   }
 
-  // A later cut has more words before it than any name, and to try them all could be slow.
-  readings = cuts.first_items(teams.max_marked_words() + 1)
-    .filter(at => is_between_names(who, at, teams))
-    .map(at => substitution_at(who, at, teams))
-  first = readings.first() else return substitution_at(who, preferred, teams)
-  if readings.any(other => other != first) {
+  if cuts is [only] { return substitution_at(who, only, teams) }
+
+  // A player or a team may be called For, so there can be several places to cut. All those that
+  // count have to give the same two players.
+  readings = cuts_that_count(who, cuts, teams).map(cut => substitution_at(who, cut, teams))
+  if readings.any(other => other != readings[0]) {
     fail Problem { message: "\"{who}\" could be {readings.map(each => "{each}").join(" or ")}" }
   }
 
-  first
+  readings[0]
+}
+
+fn cuts_that_count(who: Str, cuts: [Int], teams: Teams) -> List<Int> {
+  // The first "for" in lower case counts alone if it leaves a name on each side. That's how a
+  // reporter can say which is meant.
+  in_lower_case = cuts.first_where(cut => who[cut..].starts_with(separator))
+  if in_lower_case is some(cut) and is_between_names(who, cut, teams) { return [cut] }
+
+  // Otherwise every one counts that leaves a name on each side. Those past this limit have more
+  // words before them than any name, and to try them all could be slow.
+  limit = teams.max_marked_words() + 1
+  between_names = cuts.first_items(limit).filter(cut => is_between_names(who, cut, teams))
+  if not between_names.is_empty() { return between_names }
+
+  // If none does, the likeliest counts, as it would if it were the only one.
+  [in_lower_case else cuts[0]]
 }
 
 // These may be in any case, and two may share a space.

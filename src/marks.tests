@@ -122,6 +122,13 @@ test "which \"for\" divides a substitution is never guessed" {
   ]
 }
 
+test "if no \"for\" leaves two names, the mistake is that of the first in lower case, or the first" {
+  expect mistakes_in([`60 {sub: Park FOR Jones for Day}`, `60 {sub: Park FOR Jones For Day}`]) == [
+    `7: "Park FOR Jones" isn't on the team sheets`,
+    `8: "Jones For Day" isn't on the team sheets`,
+  ]
+}
+
 test "a player called For may come on for another, if the mark can only mean those two" {
   sheets = """
     home: Town
