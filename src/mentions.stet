@@ -12,36 +12,48 @@ const max_contractions = 2
 // A name as it was typed, and every player that it fits.
 pub data Mention { text: Text, players: List<Player> }
 
-// Takes the longest name at each place, so "Rui Silva" isn't also a mention of another Silva, and
-// "Park Rovers" isn't one of a player called Park.
 pub fn find(prose: Str, teams: Teams) -> List<Mention> {
   var tokens = names.tokens(prose)
   for edit token in tokens { drop_contractions(edit token, teams) }
 
   var mentions = List<Mention>(), at = 0
   while at < tokens.size {
-    rest = tokens[at..]
-    length = teams.players
-        .map(player => max(name_length(rest, player.name), nickname_length(rest, player)))
-        .max()
-      else 0
-    team_length = max(name_length(rest, teams.home), name_length(rest, teams.away))
-    if length > 0 and length >= team_length {
-      words = rest[..length].map(token => token.word)
-      mentions.push(Mention {
-        text: text_of(rest[..length]),
-        players: teams.players.filter(player => {
-          names.fits(words, player.name.words) or nickname_length(rest, player) == length
-        }),
-      })
-    } else if team_length == 0 and one_letter_name(rest[0], teams) is some(mention) {
-      mentions.push(mention)
+    Found { length, players } = longest_name(tokens[at..], teams)
+    if not players.is_empty() {
+      mentions.push(Mention { text: text_of(tokens[at..at + length]), players })
     }
 
-    at += max(max(length, team_length), 1)
+    at += max(length, 1)
   }
 
   mentions
+}
+
+// How many tokens a name takes up, which is 0 if there's none. A team's name has no players.
+data Found { length: Int, players: List<Player> = [] }
+
+// The longest name wins, so "Rui Silva" isn't also a mention of another Silva, and "Park Rovers"
+// isn't one of a player called Park. A player wins a tie with a team.
+fn longest_name(tokens: [Token], teams: Teams) -> Found {
+  of_players = longest_player_name(tokens, teams.players)
+  team_length = max(name_length(tokens, teams.home), name_length(tokens, teams.away))
+  if team_length > of_players.length { Found { length: team_length } } else { of_players }
+}
+
+fn longest_player_name(tokens: [Token], players: [Player]) -> Found {
+  lengths =
+    players.map(player => max(name_length(tokens, player.name), nickname_length(tokens, player)))
+  length = lengths.max() else 0
+  if length == 0 { return Found { length } }
+
+  // These words may also fit a player whose sheet has them with other punctuation or case.
+  words = tokens[..length].map(token => token.word)
+  var fitting = List<Player>()
+  for at, player in players {
+    if lengths[at] == length or names.fits(words, player.name.words) { fitting.push(player) }
+  }
+
+  Found { length, players: fitting }
 }
 
 fn text_of(tokens: [Token]) -> Text {
@@ -61,40 +73,42 @@ fn drop_contractions(edit token: Token, teams: Teams) {
   }
 }
 
-// A letter and a period look like an initial, but may be a whole name at the end of a sentence.
-fn one_letter_name(token: Token, teams: Teams) -> Mention? {
-  if not token.word.is_initial { return none }
-  whole = Word { ..token.word, is_initial: false }
-  players = teams.players.filter(player => is_called(player, whole))
-  if players.is_empty() { none } else { Mention { text: token.text, players } }
-}
-
 // Whether this is a word of the player's name, or their nickname.
 fn is_called(player: Player, word: Word) -> Bool {
-  player.name.words.has(word) or has_nickname(player, word)
-}
-
-fn has_nickname(player: Player, word: Word) -> Bool {
-  player.nickname is some(nickname) and nickname.matches(word)
+  player.name.words.has(word) or (player.nickname is some(nickname) and nickname.matches(word))
 }
 
 // How many tokens from the start of the list are the player's nickname and any name of theirs that
 // follows it, or 0.
 fn nickname_length(tokens: [Token], player: Player) -> Int {
-  if not has_nickname(player, tokens[0].word) or is_lower_case(tokens[0].text) { return 0 }
+  nickname = player.nickname else return 0
+  if not is_name_by_itself(tokens[0], word => nickname.matches(word)) { return 0 }
   if tokens.size == 1 or tokens[0].gap != " " { return 1 }
-
-  // A name of one letter looks like an initial at the end of a sentence, as in "Over to Ace O."
-  next = tokens[1].word
-  is_one_letter_name = next.is_initial and player.name.words.has(Word { ..next, is_initial: false })
-  1 + max(name_length(tokens[1..], player.name), if is_one_letter_name { 1 } else { 0 })
+  1 + name_length(tokens[1..], player.name)
 }
 
-// The most tokens from the start of the list that fit this name, or 0. The last of them can't be
-// in lower case, which keeps "a long ball" from naming a player called Long, except after a hyphen,
-// as in Kim Min-jae.
+// The most tokens from the start of the list that fit this name, or 0.
 fn name_length(tokens: [Token], name: Name) -> Int {
   if not name.words.any(word => tokens[0].word.stands_for(word)) { return 0 }
+  length = joined_length(tokens, name)
+  if length == 0 and is_name_by_itself(tokens[0], word => name.words.has(word)) {
+    1
+  } else {
+    length
+  }
+}
+
+// A letter and a period look like an initial, but may be a whole name at the end of a sentence, as
+// in "Over to O." Any other word is a name unless it's in lower case.
+fn is_name_by_itself(token: Token, is_listed: fn(Word) -> Bool) -> Bool {
+  if token.word.is_initial { return is_listed(Word { ..token.word, is_initial: false }) }
+  is_listed(token.word) and not is_lower_case(token.text)
+}
+
+// How many tokens from the start of the list run on as words and initials of this name, or 0. The
+// last of them can't be in lower case, which keeps "a long ball" from naming a player called Long,
+// except after a hyphen, as in Kim Min-jae.
+fn joined_length(tokens: [Token], name: Name) -> Int {
   listed = names.tokens(name.text)
   if is_lower_case(tokens[0].text) and not is_particle(tokens[0].word, listed) { return 0 }
 

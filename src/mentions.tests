@@ -192,6 +192,14 @@ test "a nickname of one letter is found, even at the end of a sentence" {
   expect named_in(prose, squad_with("Al Silva", "Z")) == "Al Silva"
 }
 
+test "a letter and a period are a whole name in either case, unless they start a longer one" {
+  teams = squad_with("Jae O", "Ace")
+  typed = each("O", "o", "Ace O", "Ace o")
+  expect texts_and_numbers("Over to {typed}.", teams) == [(typed, [(:away, 1)])]
+  expect named_in("Over to O. Rovers wait.", Teams { ..teams, away: Name("Oak Rovers") }) == ""
+  expect named_in("Over to O.", Teams { ..teams, away: Name("O") }) == "Jae O"
+}
+
 const scripts_that_capitalize_names: List<unicode.Script> = [
   :latin,
   :greek,
