@@ -87,15 +87,7 @@ pub fn MatchTime.is_in_extra_time(self) -> Bool {
   not @is_before(:before_extra_time) and self != :full_time
 }
 
-// However long it runs, first-half added time comes before the break and all of the second half.
-pub proof fn first_half_added_time_comes_first(added: AddedMinutes, later: MatchTime) {
-  claim if later is :play(minute, _) and minute > 45 {
-    MatchTime.play(45, added).is_before(later) and MatchTime.half_time.is_before(later)
-  }
-
-  claim MatchTime.play(45, added).is_before(:half_time)
-}
-
+// Play is ordered by its minute and then its added time, and FT comes last.
 pub proof fn play_follows_the_clock(first: MatchTime, second: MatchTime) {
   claim if first is :play(minute, added) and second is :play(other_minute, other_added) {
     first.is_before(second)
@@ -110,10 +102,6 @@ pub proof fn different_times_never_tie(first: MatchTime, second: MatchTime) {
   claim first == second or first.is_before(second) != second.is_before(first)
 }
 
-pub proof fn half_time_is_between_the_halves(minute: Minute, added: AddedMinutes) {
-  claim MatchTime.play(minute, added).is_before(:half_time) == (minute <= 45)
-}
-
 // The break that ends the period which this minute is in.
 spec fn break_after(minute: Minute) -> MatchTime {
   match minute {
@@ -125,6 +113,8 @@ spec fn break_after(minute: Minute) -> MatchTime {
 }
 
 // However long it runs, a period comes before its break, and that before every later period.
+// This is the rule that README.md gives. For HT it's the spec's rule: first-half added time sorts
+// before the second half.
 pub proof fn each_break_is_between_its_periods(first: MatchTime, second: MatchTime) {
   claim if first is :play(minute, _) { first.is_before(break_after(minute)) }
   claim if first is :play(minute, _) and second is :play(later, _) and later > minute {
