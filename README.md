@@ -1,68 +1,88 @@
 # commentary
 
-Reads live soccer commentary with marked events and later corrections. It prints one consistent
-account, in match order and with the right score on every line, and then a summary.
+`commentary` is a command for a league's soccer reporters. You type running commentary into a file,
+mark the goals, cards and substitutions, and correct them in later entries. It prints one consistent
+account, in match order and with the right score on every line, and then a summary. It also flags
+any sentence that involves a player who wasn't on the field.
 
-    stet build                     # writes tmp/main
-    tmp/main examples/derby.txt    # or pipe the match in
+The rules for the order, the scores, the corrections and which lines are flagged are proved. Reading
+the file, finding the names in sentences and printing the text are mostly only tested. The
+[last section](#whats-proved-and-whats-tested) says exactly which is which.
 
-That prints [examples/derby.out](examples/derby.out). During a match, run it again as the file grows.
+## Your first match
 
-It exits with 0 if it printed the account, even with flags. If the file has mistakes, it lists them
-by line number, prints no account and exits with 1. It exits with 2 if the file can't be read or the
-command line is wrong, and with 3 if the output was lost. A closed pipe, as with `| head`, ends it
-quietly with 141.
+Save this as `match.txt`.
 
-## A match file
+```
+home: Town
+starting: 4 Tom Ashby, 7 Ben Okafor, 9 Marco Silva
+bench: 12 Jin Park
+away: Rovers
+starting: 5 Ed Novak, 9 Rui Silva
 
-The two team sheets come first, and then one entry on each line. Blank lines, and lines that start
-with `#`, are ignored.
+12' {goal: Okafor} heads in, and it's {score}.
+46' {goal: Rui Silva} scores from the restart!
+45+2' {own goal: Ashby} slices it in: {score}.
+48' Offside, so {cancel 46} is ruled out.
+60' It's {sub: Park for Ashby}.
+68' Ashby clears.
+FT It ends {score}.
+```
 
-    home: Town
-    starting: 4 Tom Ashby, 7 Ben Okafor, 9 Marco Silva
-    bench: 12 Jin Park
-    away: Rovers
-    starting: 5 Ed Novak, 9 Rui Silva
+Then build the program and run it, from the top of this project.
 
-    12' {goal: Okafor} heads in, and it's {score}.
-    46' {goal: Rui Silva} scores from the restart!
-    45+2' {own goal: Ashby} slices it in: {score}.
-    48' Offside, so {cancel 46} is ruled out.
-    60' It's {sub: Park for Ashby}.
-    68' Ashby clears.
+```
+stet build
+tmp/main match.txt
+```
 
-This prints the following, and then the summary. `*` notes a correction, and `!` flags a player who
-wasn't on the field.
+The second command prints this.
 
-    Town v Rovers
+```
+Town v Rovers
 
-        12'  1-0  Ben Okafor heads in, and it's 1-0.
-      45+2'  1-1  Tom Ashby slices it in: 1-1.
-        46'  1-1  Rui Silva scores from the restart!
-                  * Rui Silva's goal was canceled at 48'.
-        48'  1-1  Offside, so Rui Silva's goal is ruled out.
-        60'  1-1  It's Jin Park for Tom Ashby.
-        68'  1-1  Ashby clears.
-                  ! Tom Ashby (Town 4) had been substituted at 60'.
+    12'  1-0  Ben Okafor heads in, and it's 1-0.
+  45+2'  1-1  Tom Ashby slices it in: 1-1.
+    46'  1-1  Rui Silva scores from the restart!
+              * Rui Silva's goal was canceled at 48'.
+    48'  1-1  Offside, so Rui Silva's goal is ruled out.
+    60'  1-1  It's Jin Park for Tom Ashby.
+    68'  1-1  Ashby clears.
+              ! Tom Ashby (Town 4) had been substituted at 60'.
+     FT  1-1  It ends 1-1.
 
-`starting:` and `bench:` may be repeated for a long list. Notes in parentheses at the end of a
-player's name, as in `1 Alan Frost (GK) (c)`, are no part of it: they're never printed, and no name
-fits them. A player with notes but no name is a mistake. A comma always ends a player, so a note
-can't have one, and a player whose parentheses don't pair up is a mistake. A team's name keeps its
-parentheses.
+Summary: Town 1-1 Rovers (half-time 1-1)
 
-A time is a minute from `0` to `120`, added time such as `45+2` or `90+4`, or a break. The apostrophe
-is optional. A break may be in upper or lower case, and none is required.
+Goals
+    12'  Town    Ben Okafor
+  45+2'  Rovers  Tom Ashby (own goal)
 
-Added time has no spaces, so it's a mistake if the words after a plain `45`, `90`, `105` or `120`
-start with `+`. If the sentence really does, write `90 {text: +4} is shown.`
+Canceled goals
+    46'  Rovers  Rui Silva
 
-| Break | Is | Comes after |
-|-|-|-|
-| `HT` | half-time, whose score the summary gives | 45 and all its added time |
-| `ET` | the break before extra time | 90 and all its added time |
-| `ETHT` | half-time in extra time | 105 and all its added time |
-| `FT` | the end of the whole match | everything, including any extra time |
+Substitutions
+    60'  Town    Jin Park for Tom Ashby
+
+Flagged lines: 68'
+```
+
+The own goal was typed late, but it's printed in its place. A `*` notes a correction, and a `!`
+flags a player who wasn't on the field. During a match, run the command again as the file grows. If
+the file has mistakes, it lists them by line number and prints no account.
+
+There's a longer match in [examples/derby.txt](examples/derby.txt), and its account is in
+[examples/derby.out](examples/derby.out).
+
+## Writing a match file
+
+The two team sheets come first. Each player has a shirt number that no teammate has, and a name. You
+may repeat `starting:` and `bench:` for a long list.
+
+After the sheets, each line is an entry, which is a time and then your words. A time is a minute
+from `0` to `120`, added time such as `45+2` or `90+4`, or a break such as `HT` or `FT`. The
+apostrophe is optional. Blank lines, and lines that start with `#`, are ignored.
+
+Marks go in braces, anywhere in your words.
 
 | Mark | Means | Prints |
 |-|-|-|
@@ -79,7 +99,59 @@ start with `+`. If the sentence really does, write `90 {text: +4} is shown.`
 | `{add 38 yellow: Novak}` | a goal, card or substitution at 38' was missed | the names, and a new line at 38' |
 | `{text: Victoria Park}` | these words aren't a player's name | Victoria Park |
 
-A mark's keywords may be in any case, as in `{SUB: Park FOR Ashby}`.
+Name a player by any words of their name (`Okafor`, `Marco Silva`, `M. Silva`) or by a shirt number.
+Case and accents don't matter. A marked name that fits two players is a mistake, so add the team if
+you need to, as in `Silva (Rovers)` or `9 (home)`.
+
+Names without a mark are left as you typed them, and are flagged if any player that they fit was off
+the field. A word in lower case, such as `park`, is no name, except in Georgian, which doesn't
+capitalize names.
+
+If you missed a whole entry, type it late, with its own time.
+
+That's enough for most matches. The rest of this page is for when you need it.
+
+## The rules in detail
+
+### The command
+
+The command reads standard input if you name no file. It exits with 0 if it printed the account,
+even with flags, and with 1 if the file has mistakes. It exits with 2 if the file can't be read or
+the command line is wrong, and with 3 if the output was lost. A closed pipe, as with `| head`, ends
+it quietly with 141.
+
+### Breaks and added time
+
+A break may be in upper or lower case, and none is required.
+
+| Break | Is | Comes after |
+|-|-|-|
+| `HT` | half-time, whose score the summary gives | 45 and all its added time |
+| `ET` | the break before extra time | 90 and all its added time |
+| `ETHT` | half-time in extra time | 105 and all its added time |
+| `FT` | the end of the whole match | everything, including any extra time |
+
+Only minutes 45, 90, 105 and 120 have added time. It has no spaces, so `90 +3` is a mistake, as is
+any entry at one of those plain minutes whose words start with `+`. If the sentence really does,
+write `90 {text: +4} is shown.`
+
+### Extra time
+
+An entry is in extra time if its own time is `ET` or later, and isn't `FT`. A time inside a mark
+doesn't count. If there's such an entry, these are mistakes, at the `FT` or `HT` entry's line:
+- An `FT` entry is typed before the first of them. Write `ET` for that break, and write stoppage
+  time like `90+3`, since a plain `93` is in extra time.
+- An `HT` entry is typed after one of them. Write `ETHT`, or move the entry up if it's a late one
+  for the first break.
+
+### Marks and corrections
+
+A mark's keywords may be in any case, as in `{SUB: Park FOR Ashby}`. A line has one score, so
+`{score}` between two goals of one entry is a mistake.
+
+Corrections apply in the order of their typing. One can only name an event that's typed before it,
+and a time that isn't later than its own entry's. It's a mistake to correct a canceled event, or to
+change an event to what it already is.
 
 At each time, goals, cards and substitutions are numbered separately, in the order of their typing,
 so `{cancel sub 61#2}` names the second substitution at 61'. Yellows and reds count together. Added
@@ -87,19 +159,22 @@ events get numbers, and canceled ones keep theirs. If a time has several of a ki
 number is a mistake, whose message lists them.
 
 A correction holds from the event's own time, so flags and second yellows can come or go on earlier
-lines. The summary lists canceled goals, cards and substitutions in sections of their own. An entry
-that was missed altogether can simply be typed late, with its own time, within the first of the
-limits below.
+lines. The summary lists canceled goals, cards and substitutions in sections of their own.
+
+### A red card that repeats a dismissal
 
 A standing red card for a booked player who has already been sent off at that same time is the same
 dismissal, as when a second yellow is also marked as a red. It's printed without a flag and keeps
 its number, but has no row under Cards. It has a row again if a correction makes it the dismissal.
 
-A player is named by any words of their name (`Okafor`, `Marco Silva`, `M. Silva`) or by a shirt
-number, and case and accents don't matter. Add the team if that isn't enough: `Silva (Rovers)`,
-`9 (home)`. A marked name that fits two players is a mistake. Names without a mark are left as they
-were typed, and are flagged if any player that they fit was off the field. A word in lower case,
-such as `park`, is no name, except in Georgian, which doesn't capitalize names.
+### Notes on a team sheet
+
+Notes in parentheses at the end of a player's name, as in `1 Alan Frost (GK) (c)`, are no part of
+it. They're never printed, and no name fits them. A player with notes but no name is a mistake. A
+comma always ends a player, so a note can't have one, and a player whose parentheses don't pair up
+is a mistake. A team's name keeps its parentheses.
+
+### The team in a mark
 
 The parentheses at the end of a marked name give a team only if they hold one of these:
 - `home` or `away`.
@@ -128,21 +203,37 @@ player's name or nickname fits them both.
 
 ## Limits
 
-- An entry is in extra time if its own time is `ET` or later, and isn't `FT`. A time inside a mark
-  doesn't count. If there's such an entry, these are mistakes, at the `FT` or `HT` entry's line:
-  - An `FT` entry that's typed before the first of them. Write `ET` for that break, and write
-    stoppage time like `90+3`, since a plain `93` is in extra time.
-  - An `HT` entry that's typed after one of them. Write `ETHT`, or move the entry up if it's a late
-    one for the first break.
+Some entries are accepted but may not mean what you intended.
+- The rest of a wrapped entry is a new entry if it starts with a number, and a comment if it starts
+  with `#9`.
+- Only braces make a mark, so `[goal: Okafor]` is just words.
+- An entry that's pasted twice counts twice.
+- A shootout has no marks, and a goal that's marked at `FT` counts.
+- A plain `47` is in the second half, so write `45+2` for first-half added time.
+
+Corrections have these limits.
+- Of two changes to one event, the one that's typed last wins, whatever their times.
 - Each card is corrected by itself. If a second yellow was also marked as a red, canceling either
   yellow leaves that red standing, so cancel the red too.
-- A mark excuses its player in the whole entry. "{cancel 10} is off. Ashby clears." isn't flagged if
-  the goal was Ashby's, even though he has since left the field.
 - A missed event follows what was already typed for its minute. A goal by Park at 60 stays flagged
   after `{add 60 sub: Park for Ashby}`, so type that substitution above the goal instead.
+
+Some names aren't read as you'd expect.
+- Anything but a note or a nickname after a player on a sheet, such as `# was Park`, `[c]` or a
+  final period, is part of the name.
+- A name's words have to be in the sheet's order, so `M. Silva` doesn't fit `SILVA Marco`.
+- An initial on a sheet doesn't stand for a first name, so `Rui` doesn't fit R. Silva.
+- `Æ.` isn't an initial.
+- An invisible character after a mark's team or number refuses the file.
+
+A flag can be false, or be missed.
+- "In", "He" or "I'm" is flagged if a player who's off the field has that word in their name.
+- A name that's joined to the next word, as in `손흥민이`, is missed.
+- An unmarked `Zé da Silva` isn't one name if the sheet has `Da`.
+- A mark excuses its player in the whole entry. "{cancel 10} is off. Ashby clears." isn't flagged if
+  the goal was Ashby's, even though he has since left the field.
 - A letter that ends a sentence can be read as the next name's initial. "plan B. Silva shoots" means
   Bernardo Silva if there is one, and then no other Silva is flagged.
-- An initial on a sheet doesn't stand for a first name, so `Rui` doesn't fit R. Silva.
 
 ## What's proved and what's tested
 
@@ -152,9 +243,9 @@ messages and the exit codes are only tested.
 
 ### Reading the file
 
-Proved:
+These are proved:
 - No entry is accepted that corrects a later time, or has `{score}` between two of its goals.
-- An `FT` or `HT` entry is misplaced exactly when it breaks the first of the limits above, and no
+- An `FT` or `HT` entry is misplaced exactly when it breaks the rule under "Extra time", and no
   file with such an entry is accepted.
 - No two teammates have the same number.
 
@@ -163,7 +254,7 @@ reading times, marks, and a team sheet's notes and nicknames, and refusing a spa
 
 ### Names in marks
 
-Proved, once a mark has been split into words, initials and a team:
+These are proved, once a mark has been split into words, initials and a team:
 - A name fits a player exactly when its words are in the player's name, in order, and aren't all
   initials. The player's nickname fits too, alone or in front of such a name.
 - A name, nickname or number is accepted exactly when it fits one player, and then means that
@@ -171,19 +262,19 @@ Proved, once a mark has been split into words, initials and a team:
 - That player's number, with a team that fits only theirs, is accepted too and means the same
   player.
 
-Only tested:
-- That splitting, and ignoring case, accents and invisible characters. This includes which "for"
-  divides a substitution, and what counts as a team's whole name or as a word of two letters.
-- That a lone letter or a number in parentheses never picks between two players, unless it's a
+These are only tested:
+- A mark is split rightly, and case, accents and invisible characters are ignored. This includes
+  which "for" divides a substitution, and what counts as a team's whole name or as a word of two
+  letters.
+- A lone letter or a number in parentheses never picks between two players, unless it's a
   team's whole name. The splitting refuses such a mark, even if its words fit just one player.
-- That the file is refused if a name isn't accepted.
-- That the event gets the player who was meant, and so that a nickname and a number give the same
-  account.
-- That the account has a nickname only where the reporter typed it.
+- The file is refused if a name isn't accepted.
+- The event gets the player who was meant, so a nickname and a number give the same account.
+- The account has a nickname only where the reporter typed it.
 
 ### Corrections
 
-Proved:
+These are proved:
 - Each entry becomes one line, with its time, words, `{score}` marks and events in order. An event
   that's added at an earlier time gets a line there.
 - A cancellation or change is made to the goal, card or substitution that it names, and no other.
@@ -191,11 +282,11 @@ Proved:
   `#` number and has none, or when it would change nothing.
 - Canceling or changing a card or substitution never changes a score.
 
-Only tested: the words that are printed for a correction or `{text: …}`, and the `*` notes.
+The words that are printed for a correction or `{text: …}`, and the `*` notes, are only tested.
 
 ### Order and scores
 
-Proved:
+These are proved:
 - The lines are put in match order, none is lost, and those with the same time keep their order.
 - Each period, with all its added time, comes before the break that ends it, and that break before
   every later period.
@@ -207,7 +298,7 @@ Proved:
 
 ### Flags
 
-Proved:
+These are proved:
 - Who is on the field and who is booked follow from the standing cards and substitutions, as
   corrected. A red card or a second yellow sends a player off, and they never return.
 - A line is flagged if one of its events, even a canceled one, has a player who was off the field,
@@ -217,14 +308,14 @@ Proved:
   its marks excuses that player.
 - No other line is flagged.
 
-Only tested:
-- Finding the unmarked names and nicknames, and which players they fit. The proofs about names in
-  marks don't cover these.
-- Which players a correction excuses, and which players a flag names.
+These are only tested:
+- The unmarked names and nicknames are found, with the players that they fit. The proofs about names
+  in marks don't cover these.
+- A correction excuses the right players, and a flag names the right ones.
 
 ### Summary
 
-Proved:
+These are proved:
 - Each event has one row, in match order, in the right section and with its time and team. The one
   exception is a standing red card for a booked player who was already sent off at that same time,
   which has none.
@@ -232,8 +323,8 @@ Proved:
 - Each team has as many rows of goals as the result gives it.
 - Each flagged line is listed once.
 
-Only tested: the sections' titles, and the names and notes in the rows, including which cards are
-second yellows.
+The sections' titles, and the names and notes in the rows, are only tested. That includes which
+cards are second yellows.
 
 ### The tests
 
@@ -242,4 +333,4 @@ with a plain model, on generated matches. Those have several marks and names on 
 of every kind at any time, nicknames, names that fit two players, and breaks and corrections that
 have to be refused. test/large.sh runs three files of 60,000 entries through the built program. The
 model's matches all have the same team sheets, so notes, shared nicknames and other spellings of
-names are only tried in the tests of sheets, names, nicknames, teams, marks, mentions and flags.
+names are only tried in the other tests. test/run.sh checks the example at the top of this page.

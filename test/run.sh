@@ -9,6 +9,12 @@ diff "$examples/derby.out" out
 "$PROGRAM" < "$examples/derby.txt" > out
 diff "$examples/derby.out" out
 
+# README.md's first block is a match, and its third is all that's printed for it.
+readme_block() { awk -v n="$1" '/^```/ { fences++; next } fences == 2 * n - 1' "$examples/../README.md"; }
+readme_block 1 > match.txt
+"$PROGRAM" match.txt > out
+readme_block 3 | diff - out
+
 # Both teams have a Silva.
 code=0
 sed 's/Silva (Rovers)/Silva/' "$examples/derby.txt" | "$PROGRAM" > out 2> err || code=$?
