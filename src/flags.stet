@@ -46,6 +46,7 @@ pub fn find(lines: [Line], teams: Teams) -> List<List<Text>> {
 
   var state = Field.at_kickoff(teams.players), flags = List<List<Text>>()
   for at, line in lines {
+    // The field is as the lines above this one have left it.
     invariant every player: Player { state.recorded(player) == status_after(player, lines[..at]) }
     invariant flags.size == at
     invariant every done in 0..at {

@@ -140,6 +140,7 @@ fn sort_into_sections(account: Account, teams: Teams) -> Sections {
 
   var sections = Sections {}, state = Field.at_kickoff(teams.players)
   for at, line in account.lines {
+    // The sections have the rows for the lines above this one.
     invariant every kind: Section {
       sections.listed(kind) == rows_for_lines(account.lines[..at], kind)
     }
