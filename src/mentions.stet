@@ -35,25 +35,27 @@ data Found { length: Int, players: List<Player> = [] }
 // The longest name wins, so "Rui Silva" isn't also a mention of another Silva, and "Park Rovers"
 // isn't one of a player called Park. A player wins a tie with a team.
 fn longest_name(tokens: [Token], teams: Teams) -> Found {
-  of_players = longest_player_name(tokens, teams.players)
+  lengths = teams.players.map(player => player_length(tokens, player))
+  length = lengths.max() else 0
   team_length = max(name_length(tokens, teams.home), name_length(tokens, teams.away))
-  if team_length > of_players.length { Found { length: team_length } } else { of_players }
+  if length == 0 or length < team_length { return Found { length: team_length } }
+  Found { length, players: players_named(tokens[..length], teams.players, lengths) }
 }
 
-fn longest_player_name(tokens: [Token], players: [Player]) -> Found {
-  lengths =
-    players.map(player => max(name_length(tokens, player.name), nickname_length(tokens, player)))
-  length = lengths.max() else 0
-  if length == 0 { return Found { length } }
+fn player_length(tokens: [Token], player: Player) -> Int {
+  max(name_length(tokens, player.name), nickname_length(tokens, player))
+}
 
-  // These words may also fit a player whose sheet has them with other punctuation or case.
-  words = tokens[..length].map(token => token.word)
-  var fitting = List<Player>()
+// `lengths` has how many tokens were measured as each player's. The name's words may also fit a
+// player who fell short, because the sheet has them with other punctuation or case.
+fn players_named(name: [Token], players: [Player], lengths: [Int]) -> List<Player> {
+  words = name.map(token => token.word)
+  var named = List<Player>()
   for at, player in players {
-    if lengths[at] == length or names.fits(words, player.name.words) { fitting.push(player) }
+    if lengths[at] == name.size or names.fits(words, player.name.words) { named.push(player) }
   }
 
-  Found { length, players: fitting }
+  named
 }
 
 fn text_of(tokens: [Token]) -> Text {
